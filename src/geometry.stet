@@ -1,0 +1,106 @@
+// Points and angles, in whole-number arithmetic. Lengths are in thousandths of a pixel, with x
+// growing to the right and y downward. Angles are in thousandths of a degree, clockwise from up.
+import ./number { Number }
+
+// The player stays on a square field, from 0 to this size.
+pub const field_size = 240 * number.one
+
+// A projectile can stray this far beyond the field and still curve back.
+const margin = 60 * number.one
+
+const quarter_turn = 90 * number.one
+pub const half_turn = 2 * quarter_turn
+const full_turn = 4 * quarter_turn
+
+pub type Heading = Int where 0 <= it < full_turn
+pub type Coordinate = Int where -margin <= it <= field_size + margin
+pub data Point { x: Coordinate, y: Coordinate }
+
+// Returns none if the point is beyond the margin.
+pub fn point_at(x: Int, y: Int) -> Point? {
+  Point { x: try Coordinate.of(x), y: try Coordinate.of(y) }
+}
+
+pub fn Point.is_on_field(self) -> Bool { 0 <= @x <= field_size and 0 <= @y <= field_size }
+
+// Returns whether the other point is no more than `distance` away.
+pub fn Point.is_within(self, distance: Int, other: Point) -> Bool {
+  require distance >= 0
+
+  dx = other.x - @x
+  dy = other.y - @y
+  dx * dx + dy * dy <= i128(distance) * distance
+}
+
+// Returns none if the move ends beyond the margin.
+pub fn Point.moved(self, heading: Heading, distance: Number) -> Point? {
+  point_at(@x + times_sine(distance, heading), @y - times_cosine(distance, heading))
+}
+
+// Returns the heading from this point to the target, which is down if they're the same.
+pub fn Point.heading_to(self, target: Point) -> Heading {
+  right = target.x - @x
+  down = target.y - @y
+  from_vertical = quarter_turn.partition_point(angle => {
+    sine(angle) * down.abs() < sine(quarter_turn - angle) * right.abs()
+  })
+
+  from_up = if down < 0 { from_vertical } else { half_turn - from_vertical }
+  heading_of(if right < 0 { -from_up } else { from_up })
+}
+
+pub Point is Shown, FromText {
+  misfit = "must be a point on the field, such as 120,210"
+
+  fn text(self) -> Text { "{number.text(@x)},{number.text(@y)}" }
+
+  // Reads a point such as 120,210.5.
+  fn read(text: Str) -> Point? {
+    (x, y) = text.cut(',')
+    point_at(try number.parse(x), try number.parse(try y))
+  }
+}
+
+pub fn heading_of(angle: Int) -> Heading { angle.floor_mod(full_turn) }
+
+// Returns the smaller of the two turns that lead to a heading. A half turn goes clockwise.
+pub fn shortest_turn(from: Heading, to: Heading) -> Int {
+  claim -half_turn < result <= half_turn
+  claim heading_of(from + result) == to
+
+  clockwise = heading_of(to - from)
+  if clockwise > half_turn { clockwise - full_turn } else { clockwise }
+}
+
+// Sines are scaled by this, which leaves room to multiply two of them in an Int.
+const sine_one = 1 << 30
+const scaled_pi = 3_373_259_426
+
+// Returns length × sin(angle), to the nearest thousandth.
+pub fn times_sine(length: Number, angle: Int) -> Int {
+  length.mul_div(sine(angle), sine_one, :half_up) else panic("a sine is at most 1")
+}
+
+pub fn times_cosine(length: Number, angle: Int) -> Int { times_sine(length, angle + quarter_turn) }
+
+// Folding every angle into the first quarter keeps symmetric patterns exactly symmetric.
+fn sine(angle: Int) -> Int {
+  heading = heading_of(angle)
+  in_half = heading % half_turn
+  magnitude = quarter_sine(min(in_half, half_turn - in_half))
+  if heading < half_turn { magnitude } else { -magnitude }
+}
+
+// Sums the Taylor series, as x × (1 - x² / (2 × 3) × (1 - x² / (4 × 5) × (1 - …))).
+fn quarter_sine(angle: Int) -> Int {
+  require 0 <= angle <= quarter_turn
+
+  radians = angle * scaled_pi / half_turn
+  square = radians * radians / sine_one
+  var factor = sine_one
+  for term in reverse 1..8 {
+    factor = sine_one - square * factor / sine_one / (2 * term * (2 * term + 1))
+  }
+
+  radians * factor / sine_one
+}
