@@ -1,0 +1,142 @@
+// The expressions in a script, and how they're worked out. Truth is 1, and falsehood is 0.
+import random
+import ./geometry { Heading, Point }
+import ./number { Frames, NonNegative, Number }
+
+pub type Expression =
+  | literal(Number)
+  | variable(Size)  // a position in the projectile's variables
+  | reading(Reading)
+  | unary(Unary, Expression)
+  | binary(Binary, Expression, Expression)
+  | chain(Expression, List<Link>)  // A long sum is flat, so it doesn't need a deep stack.
+
+pub data Link { operator: Operator, operand: Expression }
+
+// What a script can read about its projectile and the world.
+pub type Reading = difficulty | frame | age | x | y | heading | speed | size | aim
+
+pub type Unary = negate | invert | sin | cos | abs | floor
+pub type Binary = min | max | random | scale
+
+pub type Operator =
+  | either
+  | both
+  | equal
+  | unequal
+  | at_most
+  | at_least
+  | below
+  | above
+  | add
+  | subtract
+  | multiply
+  | divide
+  | remainder
+
+pub table Problem   | message: Str {
+  out_of_range      | "a number is more than a billion from 0"
+  division_by_zero  | "division by zero"
+  backward_range    | "random's first number is above its second"
+  aims_at_no_player | "this aims at the player, and a route can't be searched for a pattern that aims"
+}
+
+// All that an expression can see.
+pub data Context {
+  variables: [Number],
+  difficulty: Number,
+  frame: Frames,
+  age: Frames,
+  position: Point,
+  heading: Heading,
+  speed: Number,
+  size: NonNegative,
+  player: Point?,
+}
+
+pub fn in_range(value: Int) -> Number { Number.of(value) else fail Problem.out_of_range }
+
+pub fn Expression.evaluate(self, context: Context, edit rng: random.Rng) -> Number fails Problem {
+  match self {
+    :literal(value) => value
+    :variable(slot) => context.variables[slot]
+    :reading(reading) => context.read(reading)
+    :unary(function, operand) => function.apply(operand.evaluate(context, edit rng))
+    :binary(function, first, second) => {
+      a = first.evaluate(context, edit rng)
+      b = second.evaluate(context, edit rng)
+      function.apply(a, b, context.difficulty, edit rng)
+    }
+    :chain(first, links) => {
+      var value = first.evaluate(context, edit rng)
+      for link in links {
+        if link.operator is :both and value == 0 { return truth(false) }
+        if link.operator is :either and value != 0 { return truth(true) }
+        value = link.operator.apply(value, link.operand.evaluate(context, edit rng))
+      }
+
+      value
+    }
+  }
+}
+
+fn Context.read(self, reading: Reading) -> Number {
+  match reading {
+    :difficulty => @difficulty
+    :frame => @frame * number.one
+    :age => @age * number.one
+    :x => @position.x
+    :y => @position.y
+    :heading => @heading
+    :speed => @speed
+    :size => @size
+    :aim => @position.heading_to(@player else fail Problem.aims_at_no_player)
+  }
+}
+
+fn truth(is_true: Bool) -> Number {
+  if is_true { number.one } else { 0 }
+}
+
+fn product(a: Number, b: Number) -> Number { number.multiply(a, b) else fail Problem.out_of_range }
+
+fn Unary.apply(self, value: Number) -> Number {
+  match self {
+    :negate => -value
+    :invert => truth(value == 0)
+    :sin => geometry.times_sine(number.one, value)
+    :cos => geometry.times_cosine(number.one, value)
+    :abs => value.abs()
+    :floor => value.round_down(number.one)
+  }
+}
+
+fn Binary.apply(self, a: Number, b: Number, difficulty: Number, edit rng: random.Rng) -> Number {
+  match self {
+    :min => min(a, b)
+    :max => max(a, b)
+    :random if a > b => fail Problem.backward_range
+    :random if a == b => a
+    :random => a + rng.below(b - a)
+    :scale => in_range(a + product(in_range(b - a), difficulty))
+  }
+}
+
+fn Operator.apply(self, a: Number, b: Number) -> Number {
+  match self {
+    :either => truth(a != 0 or b != 0)
+    :both => truth(a != 0 and b != 0)
+    :equal => truth(a == b)
+    :unequal => truth(a != b)
+    :at_most => truth(a <= b)
+    :at_least => truth(a >= b)
+    :below => truth(a < b)
+    :above => truth(a > b)
+    :add => in_range(a + b)
+    :subtract => in_range(a - b)
+    :multiply => product(a, b)
+    :divide | :remainder if b == 0 => fail Problem.division_by_zero
+    :divide => number.divide(a, b) else fail Problem.out_of_range
+    :remainder => a.floor_mod(b)
+  }
+}

@@ -1,0 +1,89 @@
+import scan
+import ./syntax
+
+// Works out an expression in which `depth` is 3.
+fn value_of(source: Str, player: Point? = none, seed: Int = 1) -> Text {
+  var input = syntax.scanner(source), rng = random.new(seed)
+  expression = syntax.read_expression(edit input, ["depth"])
+  input.expect_end()
+  context = Context {
+    variables: [3000],
+    difficulty: 250,
+    frame: 7,
+    age: 2,
+    position: Point { x: 10_000, y: 20_000 },
+    heading: 90_000,
+    speed: 1500,
+    size: 4000,
+    player,
+  }
+
+  number.text(expression.evaluate(context, edit rng))
+}
+
+test "arithmetic has the usual precedence, and goes from left to right" {
+  expect value_of("1 + 2 * depth") == "7"
+  expect value_of("(1 + 2) * -depth") == "-9"
+  expect value_of("10 - 3 - 2") == "5"
+  expect value_of("1 / 8 * 2") == "0.25"
+  expect value_of("7.5 % 2") == "1.5" and value_of("-1 % 360") == "359"
+}
+
+test "conditions are 1 or 0" {
+  expect ["<", "<=", "==", "!=", ">=", ">"].map(sign => value_of("2 {sign} 2")).join("") == "011010"
+  expect ["<", "<=", "==", "!=", ">=", ">"].map(sign => value_of("1 {sign} 2")).join("") == "110100"
+  expect value_of("5 or 0 and 0") == "1" and value_of("0 or 5") == "1" and value_of("0 or 0") == "0"
+  expect value_of("not 1 > 2 and 7") == "1" and value_of("1 and 0") == "0"
+}
+
+test "`and` and `or` stop once they know the answer" {
+  expect value_of("0 and 1 / 0") == "0" and value_of("1 or 1 / 0") == "1"
+}
+
+test "a script reads its projectile and the world" {
+  names = ["difficulty", "frame", "age", "x", "y", "heading", "speed", "size"]
+  expect names.map(name => value_of(name)).join(" ") == "0.25 7 2 10 20 90 1.5 4"
+  expect value_of("aim", player: Point { x: 0, y: 30_000 }) == "225"
+}
+
+test "functions" {
+  expect value_of("sin(30)") == "0.5" and value_of("cos(-180)") == "-1"
+  expect value_of("abs(-2.5)") == "2.5" and value_of("floor(-2.5)") == "-3"
+  expect value_of("min(1, 2)") == "1" and value_of("max(1, 2)") == "2"
+  expect value_of("scale(10, 30)") == "15" and value_of("scale(30, 10)") == "25"
+}
+
+test "random includes its first number, and leaves out its second" {
+  seen = Set.of(List.filled_by(50, seed => value_of("random(1, 1.003)", seed: seed)))
+  expect seen == Set<Text>.of(["1", "1.001", "1.002"])
+  expect value_of("random(4, 4)") == "4"
+}
+
+test "a value that can't be worked out is a problem" {
+  expect value_of(each("1 / 0", "1 % 0")) fails Problem.division_by_zero
+  expect value_of("random(2, 1)") fails Problem.backward_range
+  expect value_of("aim") fails Problem.aims_at_no_player
+}
+
+test "a result that doesn't fit is a problem" {
+  source = each("1000000000 + 0.001", "-1000000000 - 1", "40000 * 40000", "2000000 / 0.001")
+  expect value_of(source) fails Problem.out_of_range
+}
+
+test "a mistake is reported where it is" {
+  expect value_of("1 + dept") fails scan.ParseError {
+    message: "unknown name `dept`",
+    column: 5,
+    ..,
+  }
+
+  expect value_of("tan(1)") fails scan.ParseError { message: "unknown function `tan`", .. }
+  expect value_of("1 +") fails scan.ParseError { message: "expected a value", column: 4, .. }
+  expect value_of(each("1 < 2 < 3", "0.0001", "min(1)", "(1", "wait")) fails scan.ParseError { .. }
+}
+
+test "long and deep expressions don't overflow the stack" {
+  expect value_of("0" + " + 1".repeat(100_000)) == "100000"
+  expect value_of("(".repeat(100) + "1" + ")".repeat(100)) == "1"
+  expect value_of(each("(", "-", "not ", "abs(").repeat(100_000)) fails TooDeep {}
+}
