@@ -47,6 +47,15 @@ pub fn read_name(edit input: Scanner, expected: Str) -> Word {
   word
 }
 
+// Reads a list in parentheses, if one comes next. Its last item may have a comma too.
+pub fn read_list<E>(edit input: Scanner, read_item: fn(edit Scanner) fails E) {
+  if not input.eat_token("(") { return }
+  while not input.eat_token(")") {
+    read_item(edit input)
+    if not input.eat_token(",") { return input.expect_token(")") }
+  }
+}
+
 // `scope` has the name of each variable, in the order that a projectile stores them.
 pub fn read_expression(edit input: Scanner, scope: [Text]) -> Expression {
   read_level(edit input, scope, :disjunction)
