@@ -37,6 +37,8 @@ pub type Operator =
 pub table Problem   | message: Str {
   out_of_range      | "a number is more than a billion from 0"
   division_by_zero  | "division by zero"
+  negative_frames   | "a number of frames is negative"
+  negative_size     | "a size is negative"
   backward_range    | "random's first number is above its second"
   aims_at_no_player | "this aims at the player, and a route can't be searched for a pattern that aims"
 }

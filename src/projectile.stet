@@ -1,0 +1,168 @@
+// One projectile, and what it does in a frame.
+import random { Rng }
+import ./expression { Context, Expression, Problem }
+import ./geometry { Heading, Point }
+import ./number { Frames, NonNegative, Number }
+import ./script { Action, Launch, Script }
+
+// What's the same for every projectile in a frame.
+pub data Conditions { frame: Frames, difficulty: Number, player: Point? }
+
+// A problem that a running script met. `at` is an offset in its text.
+pub data Fault { problem: Problem, at: Size, frame: Frames }
+
+// A turn or an acceleration that's under way. It adds `total` to `start` in equal steps.
+type Ramp { start: Number, total: Int, frames: Frames, done: Frames = 0 } where done < frames
+
+pub type Projectile {
+  pub readonly pattern: Size,
+  pub readonly launched_on: Frames,
+  pub readonly age: Frames = 0,  // how many times it has acted
+  pub readonly position: Point,
+  pub readonly heading: Heading,
+  pub readonly speed: Number,
+  pub readonly size: NonNegative,  // its radius
+  pub readonly is_gone: Bool = false,
+  turning: Ramp? = none,
+  accelerating: Ramp? = none,
+  variables: List<Number>,
+  next_instruction: Size = 0,
+  resumes_on: Int = 0,
+}
+
+// Returns none if the projectile would start beyond the field's margin.
+pub fn launch(script: Script, order: Launch, launcher: Context, edit rng: Rng) -> Projectile? {
+  claim if succeeds and result is some(child) {
+    child.launched_on == launcher.frame and child.age == 0
+  }
+
+  var variables = List<Number>.filled(script.patterns[order.pattern].variable_count, 0)
+  for slot, argument in order.arguments { variables[slot] = argument.evaluate(launcher, edit rng) }
+  x = order.x.evaluate(launcher, edit rng)
+  y = order.y.evaluate(launcher, edit rng)
+  heading = geometry.heading_of(order.heading.evaluate(launcher, edit rng))
+  speed = order.speed.evaluate(launcher, edit rng)
+  size = NonNegative.of(order.size.evaluate(launcher, edit rng)) else fail Problem.negative_size
+  position = try geometry.point_at(x, y)
+  Projectile {
+    pattern: order.pattern,
+    launched_on: launcher.frame,
+    position,
+    heading,
+    speed,
+    size,
+    variables,
+  }
+}
+
+// Runs the script until it waits, and then moves. Returns the projectiles that this one launched.
+pub fn Projectile.act(
+  edit self,
+  script: Script,
+  now: Conditions,
+  edit rng: Rng,
+) -> List<Projectile> {
+  claim if succeeds { @age == old @age + 1 and @launched_on == old @launched_on }
+  claim if succeeds {
+    every child in result { child.launched_on == now.frame and child.age == 0 }
+  }
+
+  @age += 1
+  var children = List<Projectile>()
+  code = script.patterns[@pattern].code
+  while @resumes_on <= now.frame and @next_instruction < code.size and not @is_gone {
+    instruction = code[@next_instruction]
+    @next_instruction += 1
+    child = @perform(instruction.action, script, now, edit rng) catch problem {
+      fail Fault { problem, at: instruction.at, frame: now.frame }
+    }
+
+    if take child is some(launched) { children.push(launched) }
+  }
+
+  @move()
+  children
+}
+
+// Returns the projectile that the action launched, if any.
+fn Projectile.perform(
+  edit self,
+  action: Action,
+  script: Script,
+  now: Conditions,
+  edit rng: Rng,
+) -> Projectile? {
+  match action {
+    :wait(frames) => @resumes_on = now.frame + @frames_in(frames, now, edit rng)
+    :turn(change) => {
+      amount = change.amount.evaluate(@context(now), edit rng)
+      total = if change.is_target {
+        geometry.shortest_turn(@heading, geometry.heading_of(amount))
+      } else {
+        amount
+      }
+
+      @turning = ramp(@heading, total, @frames_in(change.frames, now, edit rng))
+      if @turning is none { @heading = geometry.heading_of(@heading + total) }
+    }
+    :accelerate(change) => {
+      amount = change.amount.evaluate(@context(now), edit rng)
+      target = if change.is_target { amount } else { expression.in_range(@speed + amount) }
+      @accelerating = ramp(@speed, target - @speed, @frames_in(change.frames, now, edit rng))
+      if @accelerating is none { @speed = target }
+    }
+    :launch(index) => return launch(script, script.launches[index], @context(now), edit rng)
+    :vanish => @is_gone = true
+    :assign(slot, value) => @variables[slot] = value.evaluate(@context(now), edit rng)
+    :jump(target) => @next_instruction = target
+    :jump_unless(condition, target) => {
+      if condition.evaluate(@context(now), edit rng) == 0 { @next_instruction = target }
+    }
+  }
+
+  none
+}
+
+fn Projectile.context(self, now: Conditions) -> Context {
+  Context {
+    variables: @variables,
+    difficulty: now.difficulty,
+    frame: now.frame,
+    age: @age,
+    position: @position,
+    heading: @heading,
+    speed: @speed,
+    size: @size,
+    player: now.player,
+  }
+}
+
+// Works out a number of frames, rounded down.
+fn Projectile.frames_in(self, frames: Expression, now: Conditions, edit rng: Rng) -> Frames {
+  value = frames.evaluate(@context(now), edit rng)
+  if value < 0 { fail Problem.negative_frames }
+  value / number.one
+}
+
+fn Projectile.move(edit self) {
+  if advance(edit @turning) is some(angle) { @heading = geometry.heading_of(angle) }
+  if advance(edit @accelerating) is some(speed) { @speed = speed }
+  match @position.moved(@heading, @speed) {
+    some(position) => @position = position
+    none => @is_gone = true
+  }
+}
+
+// Returns none for a change that takes no time.
+fn ramp(start: Number, total: Int, frames: Frames) -> Ramp? {
+  if frames == 0 { none } else { Ramp { start, total, frames } }
+}
+
+// Takes one step of the ramp, if there is one, and returns its new value.
+fn advance(edit under_way: Ramp?) -> Int? {
+  current = try under_way
+  done = current.done + 1
+  value = current.start + number.share(current.total, done, current.frames)
+  under_way = if done < current.frames { Ramp { ..current, done } } else { none }
+  value
+}

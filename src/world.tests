@@ -1,0 +1,121 @@
+import ./helpers { boss_doing, fight_of }
+
+// Describes the projectiles on each frame from 1 on, with a bar between frames.
+fn story(fight: Fight, frames: Int, describe: fn(Projectile) -> Text) -> Text {
+  var world = World.new(fight, none), parts = List<Text>()
+  for _ in 0..frames {
+    world = world.next(fight, none)
+    parts.push(world.projectiles.map(describe).join(" "))
+  }
+
+  parts.join(" | ")
+}
+
+fn positions(fight: Fight, frames: Int) -> Text { story(fight, frames, each => "{each.position}") }
+
+fn headings(body: Str, frames: Int) -> Text {
+  story(boss_doing(body), frames, each => number.text(each.heading))
+}
+
+fn speeds(body: Str, frames: Int) -> Text {
+  story(boss_doing(body), frames, each => number.text(each.speed))
+}
+
+test "a new projectile first moves on the following frame" {
+  fight = boss_doing("launch spark(speed: 2) vanish")
+  expect positions(fight, 3) == "120,60 | 120,62 | 120,64"
+}
+
+test "a new projectile first runs its script on the following frame" {
+  fight = fight_of(`pattern main { launch main }`)
+  expect story(fight, 3, each => "{each.age}") == "1 0 | 2 1 0 | 3 2 1 0"
+}
+
+test "a child starts where its launcher is, and inherits its heading, speed and size" {
+  fight = fight_of(`
+    pattern main { launch shell(x: 10, heading: 90, speed: 3, size: 5) vanish }
+    pattern shell { wait 1 launch spark }
+    pattern spark {}
+    `)
+  expect positions(fight, 4) == "10,60 | 13,60 | 16,60 13,60 | 19,60 16,60"
+  expect story(fight, 3, each => "{each.size}").ends_with("| 5000 5000")
+}
+
+test "a parameter is inherited down the generations, as a copy" {
+  fight = fight_of(`
+    pattern main(pace = 1) { launch relay set pace = 9 vanish }
+    pattern relay(pace = 7) { set pace = pace + 1 launch spark vanish }
+    pattern spark(pace) { accelerate to pace }
+    `)
+  expect story(fight, 3, each => number.text(each.speed)) == "0 | 0 | 2"
+}
+
+test "a wait is rounded down to whole frames" {
+  expect speeds("wait 2.9 accelerate 1 wait 0 wait 0.9 accelerate 1", 3) == "0 | 0 | 2"
+}
+
+test "a turn is spread evenly, and adds up exactly" {
+  expect headings("turn 100 over 3", 4) == "213.333 | 246.666 | 280 | 280"
+  expect headings("turn -720 over 3", 3) == "300 | 60 | 180"
+  expect headings("turn 200", 1) == "20"
+}
+
+test "a turn to a heading goes the short way" {
+  expect headings("turn to 10 turn to -30 over 2", 2) == "350 | 330"
+  expect headings("turn to 0 over 2", 2) == "270 | 0"
+}
+
+test "a script carries on during a change, and a new change replaces the old one" {
+  expect speeds("accelerate 4 over 4 wait 2 accelerate to -1 over 2", 5) == "1 | 2 | 0.5 | -1 | -1"
+  expect headings("turn 40 over 4 wait 2 turn 1", 4) == "190 | 200 | 201 | 201"
+  expect positions(boss_doing("turn to 90 accelerate 2 over 2"), 3) == "121,60 | 123,60 | 125,60"
+}
+
+test "a repeat counts from 0, and works out its count once" {
+  body = `let n = 3.5 repeat n as i { set n = 0 launch spark(speed: i) } vanish`
+  expect speeds(body, 1) == "0 1 2"
+  expect speeds(`repeat -1 { accelerate 1 }`, 1) == "0"
+}
+
+test "an `if` takes the first branch that's true" {
+  body = `forever { if age < 2 { turn to 1 } else if age < 3 { turn to 2 } else { turn to 3 } }`
+  expect headings(body, 3) == "1 | 2 | 3"
+}
+
+test "`forever` goes round at most once a frame" {
+  expect speeds(`forever { accelerate 1 }`, 3) == "1 | 2 | 3"
+  expect speeds(`forever { accelerate 1 wait 2 }`, 5) == "1 | 1 | 2 | 2 | 3"
+  expect speeds(`forever { forever {} }`, 2) == "0 | 0"
+}
+
+test "a projectile is removed when it vanishes or passes the margin" {
+  expect positions(boss_doing("vanish launch spark"), 1) == ""
+  expect positions(boss_doing("accelerate 120"), 3) == "120,180 | 120,300 | "
+  expect positions(boss_doing("launch spark(x: -60.001)"), 1) == "120,60"
+}
+
+test "a script aims at where the player is" {
+  fight = boss_doing("turn to aim")
+  world = World.new(fight, none).next(fight, Point { x: 20_000, y: 160_000 })
+  expect world.projectiles[0].heading == 225_000
+}
+
+test "a fault has its statement and its frame" {
+  expect speeds("wait 2 wait -0.5", 3) fails Fault { problem: :negative_frames, at: 22, frame: 3 }
+  expect speeds("turn 1 over -1", 1) fails Fault { problem: :negative_frames, .. }
+  expect speeds("launch spark(size: -1)", 1) fails Fault { problem: :negative_size, .. }
+  expect speeds("accelerate 1 accelerate 1000000000 over 9", 1) fails Fault {
+    problem: :out_of_range,
+    ..,
+  }
+
+  expect speeds("turn to aim", 1) fails Fault { problem: :aims_at_no_player, .. }
+  expect positions(fight_of(`pattern main(n = 1 / 0) {}`), 1) fails Fault { at: 8, frame: 0, .. }
+}
+
+// The expected text pins the random numbers and the rounding, which a designer's seeds rely on.
+test "a seed repeats exactly, and another seed differs" {
+  source = `pattern main { turn random(0, 360) accelerate random(1, 2) }`
+  expect positions(fight_of(source, seed: 7), 2) == "121.217,59.609 | 122.434,59.218"
+  expect positions(fight_of(source, seed: 8), 2) != positions(fight_of(source, seed: 7), 2)
+}
