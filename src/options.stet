@@ -33,7 +33,7 @@ pub type Interval = Int where it >= 1, "has to be at least 1"
 pub data Amount { value: Number }
 
 pub Amount is Shown, FromText {
-  misfit = number.description
+  misfit = "must be {number.description}"
 
   fn text(self) -> Text { number.text(@value) }
   fn read(text: Str) -> Amount? { Amount { value: try number.parse(text) } }

@@ -33,3 +33,9 @@ expect_text err 'no such file or folder'
 
 expect_exit 0 "$PROGRAM" --help
 expect_text out usage
+
+# Every example runs at both ends of the difficulty.
+for example in "$(dirname "$0")"/../examples/*.sparks; do
+  expect_exit 0 "$PROGRAM" run "$example" --difficulty 0
+  expect_exit 0 "$PROGRAM" run "$example" --difficulty 1
+done
