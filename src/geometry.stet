@@ -1,6 +1,6 @@
 // Points and angles, in whole-number arithmetic. Lengths are in thousandths of a pixel, with x
 // growing to the right and y downward. Angles are in thousandths of a degree, clockwise from up.
-import ./number { Number }
+import ./number { Frames, Number }
 
 // The player stays on a square field, from 0 to this size.
 pub const field_size = 240 * number.one
@@ -35,6 +35,16 @@ pub fn Point.is_within(self, distance: Int, other: Point) -> Bool {
 // Returns none if the move ends beyond the margin.
 pub fn Point.moved(self, heading: Heading, distance: Number) -> Point? {
   point_at(@x + times_sine(distance, heading), @y - times_cosine(distance, heading))
+}
+
+// Returns the point that's reached after `done` of `steps` equal steps toward the target.
+pub fn Point.part_way_to(self, target: Point, done: Frames, steps: Frames) -> Point {
+  require done <= steps, steps > 0
+
+  Point {
+    x: @x + number.share(target.x - @x, done, steps),
+    y: @y + number.share(target.y - @y, done, steps),
+  }
 }
 
 // Returns the heading from this point to the target, which is down if they're the same.

@@ -1,0 +1,90 @@
+// Where the player is on each frame. A route is written as lines such as `frame 42 at 120,210`, and
+// the player moves evenly, in a straight line, from each of those waypoints to the next.
+import ./geometry { Point }
+import ./number { Frames }
+
+pub data Waypoint { frame: Frames, position: Point }
+
+pub type Route { pub readonly waypoints: List<Waypoint> }
+  where waypoints.size > 0 and waypoints[0].frame == 0,
+    every i in 1..waypoints.size { waypoints[i - 1].frame < waypoints[i].frame }
+
+pub data Mistake { line: Int, message: Text }
+
+pub fn Route.starting_at(position: Point) -> Route {
+  Route { waypoints: [Waypoint { frame: 0, position }] }
+}
+
+pub fn Route.last_frame(self) -> Frames { @waypoints[@waypoints.size - 1].frame }
+
+pub fn Route.add(edit self, waypoint: Waypoint) {
+  require waypoint.frame > @last_frame()
+
+  @waypoints.push(waypoint)
+}
+
+pub fn Route.position_on(self, frame: Frames) -> Point {
+  require frame <= @last_frame()
+
+  next = @waypoints.partition_point(waypoint => waypoint.frame < frame)
+  to = @waypoints[next]
+  if to.frame == frame { return to.position }
+
+  from = @waypoints[next - 1]
+  from.position.part_way_to(to.position, frame - from.frame, to.frame - from.frame)
+}
+
+// Each line after the first has a comment that says how the player got there.
+pub fn Route.text(self) -> Text {
+  var text = ""
+  for i, to in @waypoints {
+    line = "frame {to.frame} at {to.position}"
+    if i == 0 {
+      text.add("{line}\n")
+      continue
+    }
+
+    from = @waypoints[i - 1]
+    duration = (to.frame - from.frame).with_noun("frame")
+    text.add("{line.pad_end(23)} # {direction(from.position, to.position)} for {duration}\n")
+  }
+
+  text
+}
+
+fn direction(from: Point, to: Point) -> Str {
+  names = [
+    ["up-left", "up", "up-right"],
+    ["left", "wait", "right"],
+    ["down-left", "down", "down-right"],
+  ]
+  names[(to.y - from.y).sign() + 1][(to.x - from.x).sign() + 1]
+}
+
+pub fn parse(text: Str) -> Route {
+  var found: Route? = none
+  for index, line in text.lines() {
+    content = line.cut('#').0
+    if content.is_blank() { continue }
+
+    waypoint = parse_waypoint(content)
+      else fail mistake(index, "expected a line such as `frame 0 at 120,210`")
+    if not waypoint.position.is_on_field() { fail mistake(index, "this is off the field") }
+    if edit found is some(route) {
+      if waypoint.frame <= route.last_frame() { fail mistake(index, "the frames have to increase") }
+      route.add(waypoint)
+    } else {
+      if waypoint.frame != 0 { fail mistake(index, "a route has to start on frame 0") }
+      found = Route.starting_at(waypoint.position)
+    }
+  }
+
+  found else fail mistake(0, "the route is empty")
+}
+
+fn parse_waypoint(line: Str) -> Waypoint? {
+  ["frame", frame, "at", position] = line.words().list() else return none
+  Waypoint { frame: try Frames.of(try frame.parse_digits(10)), position: try Point.read(position) }
+}
+
+fn mistake(line_index: Int, message: Str) -> Mistake { Mistake { line: line_index + 1, message } }
