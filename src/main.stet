@@ -6,17 +6,30 @@ import io
 import scan
 import system
 import ./compiler
-import ./options { Options, Run }
+import ./options { Options, Replay, Run }
 import ./projectile { Fault }
+import ./replay { Mishap, Player }
+import ./route { Route }
 import ./world { Fight, World }
 
 // Input that can't be used, with the message for the user.
 type Refusal { message: Text }
 
+fn read_text(file: cli.File) -> Text {
+  io.read_text(file.path()) catch e { fail Refusal { message: "{e.unquoted()}" } }
+}
+
+fn read_route(file: cli.File) -> Route {
+  text = read_text(file)
+  route.parse(text) catch e {
+    fail Refusal { message: "{file.text()}:{e.line}: {e.message}" }
+  }
+}
+
 // Compiles the script and passes its fight to `play`. A mistake in the script, whether it's found
 // now or on some frame, is refused with its line.
 fn with_fight<E>(file: cli.File, options: Options, play: fn(Fight) -> u8 fails Fault | E) -> u8 {
-  source = io.read_text(file.path()) catch e { fail Refusal { message: "{e.unquoted()}" } }
+  source = read_text(file)
   script = compiler.compile(source) catch e {
     fail Refusal { message: "{file.text()}:{e.line}:{e.column}: {e.message}" }
   }
@@ -50,9 +63,41 @@ fn run(fight: Fight, options: Run) -> u8 {
   0
 }
 
+fn play_route(fight: Fight, path: Route, options: Replay) -> u8 {
+  player = Player { speed: options.speed.value, size: options.size.value }
+  ending = replay.replay(fight, path, player, world => {
+    if world.frame > 0 and world.frame % options.every == 0 {
+      print_lines(options.show.show(world, fight.script, path.position_on(world.frame)))
+    }
+  })
+
+  frame = ending.world.frame
+  position = path.position_on(frame)
+  print_lines(options.show.show(ending.world, fight.script, position))
+  mishap = ending.mishap else {
+    Console.print("survived {frame.with_noun("frame")}")
+    return 0
+  }
+
+  Console.print("failed on frame {frame}: the player at {position} {describe(mishap, fight)}")
+  1
+}
+
+fn describe(mishap: Mishap, fight: Fight) -> Text {
+  match mishap {
+    :too_fast => "moved faster than their speed"
+    :off_field => "is off the field"
+    :hit(shot) => "was hit by {fight.script.patterns[shot.pattern].name} at {shot.position}"
+  }
+}
+
 fn perform(options: Options) -> u8 {
   match options.command {
     :run(script, settings) => with_fight(script, options, fight => run(fight, settings))
+    :replay(script, route_file, settings) => {
+      path = read_route(route_file)
+      with_fight(script, options, fight => play_route(fight, path, settings))
+    }
   }
 }
 

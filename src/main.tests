@@ -1,11 +1,12 @@
 // These tests run the real main on a simulated machine.
 import server/scenarios { CommandResult, run_command, write_file }
 
-// Runs a command on a machine where the file `fight` holds this script.
-fn sparks(arguments: Str, script: Str) -> CommandResult {
+// Runs a command on a machine where the file `fight` holds this script, and `route` this route.
+fn sparks(arguments: Str, script: Str, route: Str = "") -> CommandResult {
   var result = CommandResult {}
   scenarios.run(main, autostart: false, () => {
     write_file("fight", script)
+    write_file("route", route)
     result = run_command(arguments)
   })
 
@@ -66,4 +67,29 @@ test "an option that's out of range is refused" with scenarios {
   option = each("--frames -1", "--every 0", "--player 241,0", "--player 1", "--difficulty hard")
   result = sparks("run fight {option}", rings)
   expect result.exit_code == 2 and result.stdout == "" and result.stderr.contains(option.cut(' ').0)
+}
+
+// The boss falls straight down, and is on the usual starting point on frame 50.
+const falling = `pattern main { accelerate 3 }`
+
+test "replay prints snapshots, and says that the player survived" with scenarios {
+  route = "frame 0 at 120,210\nframe 2 at 124,210\nframe 60 at 124,210"
+  expect sparks("replay fight route --every 30 --show counts", falling, route) == CommandResult {
+    stdout: "frame 30: 1 alive (main 1)\nframe 60: 1 alive (main 1)\nsurvived 60 frames\n",
+  }
+}
+
+test "replay says what went wrong, and when" with scenarios {
+  route = "frame 0 at 120,210\nframe 2 at 124,210\nframe 60 at 124,210"
+  (option, verdict) = each(
+    ("--speed 1.999", "failed on frame 1: the player at 122,210 moved faster than their speed\n"),
+    ("--size 2", "failed on frame 50: the player at 124,210 was hit by main at 120,210\n"),
+  )
+  result = sparks("replay fight route {option}", falling, route)
+  expect result.exit_code == 1 and result.stdout.ends_with(verdict)
+}
+
+test "a mistake in the route is refused with its line" with scenarios {
+  expect sparks("replay fight route", falling, "frame 0 at 0,0\nframe 1 at -1,0")
+    == refused("route:2: this is off the field")
 }

@@ -1,7 +1,7 @@
 // The command line.
 import cli
 import ./geometry { Point }
-import ./number { Frames, Number }
+import ./number { Frames, NonNegative, Number }
 import ./snapshot { View }
 
 // Runs arcade spark patterns, in which every projectile has its own script.
@@ -12,7 +12,8 @@ pub data Options {
 }
 
 pub type Command =
-  | run(script: cli.File, Run)  // print snapshots and population counts
+  | run(script: cli.File, Run)                         // print snapshots and population counts
+  | replay(script: cli.File, route: cli.File, Replay)  // play a route, and say if it survives
 
 pub data Run {
   frames: Frames = 600,         // how many frames to run
@@ -21,11 +22,24 @@ pub data Run {
   player: Point = usual_start,  // where the player stands
 } where player.is_on_field(), "--player has to be on the field, from 0,0 to 240,240"
 
+pub data Replay {
+  speed: Length = usual_speed,  // how far the player can move in a frame
+  size: Length = usual_size,    // the player's radius
+  every: Interval = 60,         // print every Nth frame, and the last
+  show: View = :picture,        // what to print of a frame
+}
+
 pub Options is cli.Cli { difficulty as "-d --difficulty D", command as "COMMAND" }
 Command is cli.Cli
 Run is cli.Cli { show as "--show", player as "--player X,Y" }
 
+Replay is cli.Cli {
+  speed as "--speed PIXELS", size as "--size PIXELS", show as "--show"
+}
+
 const usual_start = Point { x: 120 * number.one, y: 210 * number.one }
+const usual_speed = Length { value: 2 * number.one }
+const usual_size = Length { value: number.one }
 
 pub type Interval = Int where it >= 1, "has to be at least 1"
 
@@ -37,4 +51,13 @@ pub Amount is Shown, FromText {
 
   fn text(self) -> Text { number.text(@value) }
   fn read(text: Str) -> Amount? { Amount { value: try number.parse(text) } }
+}
+
+pub data Length { value: NonNegative }
+
+pub Length is Shown, FromText {
+  misfit = "must be a number from 0 to a billion, with at most three decimals"
+
+  fn text(self) -> Text { number.text(@value) }
+  fn read(text: Str) -> Length? { Length { value: try NonNegative.of(try number.parse(text)) } }
 }

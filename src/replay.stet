@@ -1,0 +1,85 @@
+// Plays a route against a fight, and judges it. This module alone decides whether the player
+// survives, and it shares none of the search's shortcuts.
+import ./geometry { Point }
+import ./number { Frames, NonNegative }
+import ./projectile { Fault, Projectile }
+import ./route { Route }
+import ./world { Fight, World }
+
+// `speed` is how far the player can move in a frame, and `size` is their radius.
+pub data Player { speed: NonNegative, size: NonNegative }
+
+pub type Mishap = too_fast | off_field | hit(Projectile)
+
+// The frame on which a replay ended, and what went wrong on it, if anything did.
+pub data Ending { world: World, mishap: Mishap? }
+
+spec fn squared(n: Int) -> Int { n * n }
+spec fn squared_distance(a: Point, b: Point) -> Int { squared(a.x - b.x) + squared(a.y - b.y) }
+
+// What it takes to get through one frame, by a move from one point to another.
+spec fn is_safe(world: World, player: Player, from: Point, to: Point) -> Bool {
+  squared_distance(from, to) <= squared(player.speed)
+    and 0 <= to.x <= 240_000
+    and 0 <= to.y <= 240_000
+    and every each in world.projectiles {
+      squared_distance(each.position, to) > squared(each.size + player.size)
+    }
+}
+
+// The world on a frame of a replay.
+spec fn world_on(frame: Frames, fight: Fight, route: Route) -> World fails Fault {
+  require frame <= route.last_frame()
+
+  if frame == 0 { return World.new(fight, route.position_on(0)) }
+  world_on(frame - 1, fight, route).next(fight, route.position_on(frame))
+}
+
+spec fn is_safe_on(frame: Frames, fight: Fight, route: Route, player: Player) -> Bool {
+  require frame <= route.last_frame()
+
+  world_on(frame, fight, route) returns world
+    and is_safe(world, player, route.position_on(max(frame - 1, 0)), route.position_on(frame))
+}
+
+fn judge(world: World, player: Player, from: Point, to: Point) -> Mishap? {
+  claim (result is none) == is_safe(world, player, from, to)
+
+  if not from.is_within(player.speed, to) { return :too_fast }
+  if not to.is_on_field() { return :off_field }
+  :hit(
+    try world.projectiles.first_where(each => each.position.is_within(each.size + player.size, to))
+  )
+}
+
+// Plays until the route ends or something goes wrong. `watch` sees each frame before the last.
+pub fn replay(fight: Fight, route: Route, player: Player, watch: fn(World)) -> Ending {
+  // It reports a mishap exactly when some frame isn't safe, and then it ends on the first of those.
+  claim if succeeds { result.world.frame <= route.last_frame() }
+  claim if succeeds {
+    every frame in 0..result.world.frame { is_safe_on(frame, fight, route, player) }
+  }
+
+  claim if succeeds {
+    (result.mishap is none) == is_safe_on(result.world.frame, fight, route, player)
+  }
+
+  claim if succeeds and result.mishap is none { result.world.frame == route.last_frame() }
+
+  var from = route.position_on(0), to = from, world = World.new(fight, to)
+  loop {
+    invariant world.frame <= route.last_frame()
+    invariant from == route.position_on(max(world.frame - 1, 0))
+      and to == route.position_on(world.frame)
+    invariant world_on(world.frame, fight, route) returns expected and identical(world, expected)
+    invariant every frame in 0..world.frame { is_safe_on(frame, fight, route, player) }
+
+    mishap = judge(world, player, from, to)
+    if mishap is not none or world.frame == route.last_frame() { return Ending { world, mishap } }
+
+    watch(world)
+    from = to
+    to = route.position_on(world.frame + 1)
+    world = world.next(fight, to)
+  }
+}

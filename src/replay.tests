@@ -1,0 +1,46 @@
+import ./helpers { boss_doing }
+
+// Replays a route, whose lines are split by semicolons, for a player of speed 5 and radius 1.
+fn outcome(body: Str, waypoints: Str) -> Text {
+  path = route.parse(waypoints.replace(";", "\n"))
+  ending = replay(boss_doing(body), path, Player { speed: 5000, size: 1000 }, _ => {})
+  what = match ending.mishap {
+    none => "survived"
+    some(:too_fast) => "too fast"
+    some(:off_field) => "off the field"
+    some(:hit(_)) => "hit"
+  }
+
+  "{what} {ending.world.frame}"
+}
+
+test "a diagonal move is no faster than a straight one" {
+  expect outcome("", "frame 0 at 0,0; frame 2 at 6,8") == "survived 2"
+  expect outcome("", "frame 0 at 0,0; frame 2 at 6,8.001") == "too fast 2"
+}
+
+test "touching counts as a hit, even on frame 0" {
+  expect outcome("", "frame 0 at 123,60") == "hit 0"
+  expect outcome("", "frame 0 at 123.001,60") == "survived 0"
+}
+
+test "a projectile can hit on the frame that it's launched, but not once it has vanished" {
+  expect outcome("wait 2 launch spark(x: 0, y: 0)", "frame 0 at 0,0; frame 3 at 0,0") == "hit 3"
+  expect outcome("vanish", "frame 0 at 124,60; frame 1 at 120,60") == "survived 1"
+}
+
+test "a projectile beyond the edge can reach in" {
+  expect outcome("launch spark(x: -9, y: 0, size: 8)", "frame 0 at 0,0; frame 1 at 0,0") == "hit 1"
+}
+
+test "a pattern aims at where the route has the player on that frame" {
+  body = "wait 9 launch spark(heading: aim, speed: 10)"
+  expect outcome(body, "frame 0 at 120,110; frame 10 at 160,90; frame 30 at 160,90") == "hit 15"
+}
+
+test "a route that leaves the field fails" {
+  var path = Route.starting_at(Point { x: 0, y: 0 })
+  path.add(route.Waypoint { frame: 1, position: Point { x: -1, y: 0 } })
+  expect replay(boss_doing(""), path, Player { speed: 1, size: 0 }, _ => {}).mishap
+    is some(:off_field)
+}
