@@ -1,0 +1,153 @@
+// Searches a grid for a route that survives a fight.
+//
+// It runs the fight once, and tracks every place where a player who's still alive could be: either
+// standing on a point of the grid, or part of the way through a move to the next one.
+import ./geometry { Point }
+import ./grid { Grid, Move, Spacing }
+import ./hazards { Hazards }
+import ./number { Frames }
+import ./replay { Player }
+import ./route { Route, Waypoint }
+import ./world { Fight, World }
+
+pub data Goal { player: Player, start: Point, frames: Frames, spacing: Spacing }
+  where start.is_on_field()
+
+// `trapped` has the first frame that no route on the grid survives.
+pub type Finding = found(Route) | trapped(Frames)
+
+// The best route spends the fewest frames moving. Counting its changes of move only breaks ties, so
+// that it's short to read.
+data Effort { moving: Int, changes: Int }
+
+Effort is Ordered
+
+// The best way found to be standing on a cell.
+data Arrival { effort: Effort, by: Move }
+
+// The players who began the same move on the same frame, each from a different cell.
+data Wave { move: Move, duration: Frames, done: Frames = 0, travelers: List<Traveler> }
+data Traveler { from: Size, effort: Effort }
+
+type Search {
+  grid: Grid,
+  player: Player,
+  standing: List<Arrival?>,            // for each cell, on the latest frame
+  waves: List<Wave> = [],              // the moves that are under way on the latest frame
+  arrived_by: List<List<Move?>> = [],  // for each frame from 1 on, and each cell
+}
+
+// The fight is run with no player, so it fails with a Fault if it aims. One that doesn't aim goes
+// the same way whatever the route.
+pub fn search(fight: Fight, goal: Goal) -> Finding {
+  var world = World.new(fight, none)
+  if Hazards.new(world.projectiles, goal.player.size).hits(goal.start) { return :trapped(0) }
+
+  var state = Search.new(goal)
+  while world.frame < goal.frames {
+    world = world.next(fight, none)
+    state.set_out()
+    state.advance(Hazards.new(world.projectiles, goal.player.size))
+    if state.is_trapped() { return :trapped(world.frame) }
+  }
+
+  :found(state.best_route())
+}
+
+fn Search.new(goal: Goal) -> Search {
+  grid = Grid.new(goal.start, goal.spacing)
+  var standing = List<Arrival?>.filled(grid.points.size, none)
+  standing[grid.start] = Arrival { effort: Effort { moving: 0, changes: 0 }, by: :wait }
+  Search { grid, player: goal.player, standing }
+}
+
+// Starts every move, from every cell where the player could be standing.
+fn Search.set_out(edit self) {
+  for move in Move.all {
+    duration = @grid.duration(move, @player.speed) else continue
+    var travelers = List<Traveler>()
+    for cell, here in @standing {
+      if here is some(arrival) and @grid.allows(cell, move) {
+        effort = Effort {
+          moving: arrival.effort.moving + if move is :wait { 0 } else { duration },
+          changes: arrival.effort.changes + Int(move != arrival.by),
+        }
+
+        travelers.push(Traveler { from: cell, effort })
+      }
+    }
+
+    @waves.push(Wave { move, duration, travelers })
+  }
+}
+
+// Takes every move one frame further, and drops the travelers who are hit.
+fn Search.advance(edit self, hazards: Hazards) {
+  @standing.fill(none)
+  for edit wave in @waves {
+    wave.done += 1
+    (dx, dy) = @grid.progress(wave.move, wave.done, wave.duration)
+    wave.travelers.retain(traveler => {
+      from = @grid.points[traveler.from]
+      not hazards.hits(Point { x: from.x + dx, y: from.y + dy })
+    })
+
+    if wave.done < wave.duration { continue }
+    for traveler in wave.travelers {
+      edit best = @standing[@grid.after(traveler.from, wave.move)]
+      if best is some(rival) and rival.effort <= traveler.effort { continue }
+      best = Arrival { effort: traveler.effort, by: wave.move }
+    }
+  }
+
+  @waves.retain(wave => wave.done < wave.duration and not wave.travelers.is_empty())
+  @arrived_by.push(@standing.map(arrival => arrival?.by))
+}
+
+fn Search.is_trapped(self) -> Bool {
+  @waves.is_empty() and @standing.all(arrival => arrival is none)
+}
+
+// A route only ends in the middle of a move if no player could be standing on the last frame.
+fn Search.best_route(self) -> Route {
+  last_frame = @arrived_by.size
+  var cells = List<(Effort, Int)>()
+  for cell, here in @standing {
+    if here is some(arrival) { cells.push((arrival.effort, cell)) }
+  }
+
+  if cells.min() is some((_, cell)) { return @route_to(cell, last_frame) }
+
+  wave = @waves.first() else panic("a player who isn't trapped is standing or moving")
+  traveler = wave.travelers.min_by(each => each.effort) else panic("empty waves are dropped")
+  began = last_frame - wave.done
+  from = @grid.points[traveler.from]
+  var path = @route_to(traveler.from, began)
+
+  // A single waypoint for the unfinished move could round differently on the way.
+  for done in 1..=wave.done {
+    (dx, dy) = @grid.progress(wave.move, done, wave.duration)
+    path.add(Waypoint { frame: began + done, position: Point { x: from.x + dx, y: from.y + dy } })
+  }
+
+  path
+}
+
+// Follows the arrivals back to the start, with one waypoint for each run of the same move.
+fn Search.route_to(self, last_cell: Size, last_frame: Frames) -> Route {
+  var cell = last_cell, frame = last_frame, waypoints = List<Waypoint>(), later: Move? = none
+  while frame > 0 {
+    move = @arrived_by[frame - 1][cell] else panic("every move began at an earlier arrival")
+    if later != move {
+      waypoints.push(Waypoint { frame, position: @grid.points[cell] })
+    }
+
+    later = move
+    cell = @grid.before(cell, move)
+    frame -= @grid.duration(move, @player.speed) else panic("the player made this move")
+  }
+
+  var path = Route.starting_at(@grid.points[cell])
+  for waypoint in reverse waypoints { path.add(waypoint) }
+  path
+}
