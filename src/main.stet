@@ -6,10 +6,12 @@ import io
 import scan
 import system
 import ./compiler
-import ./options { Options, Replay, Run }
+import ./dodge
+import ./options { Dodge, Options, Replay, Run }
 import ./projectile { Fault }
 import ./replay { Mishap, Player }
 import ./route { Route }
+import ./search { Goal }
 import ./world { Fight, World }
 
 // Input that can't be used, with the message for the user.
@@ -63,6 +65,28 @@ fn run(fight: Fight, options: Run) -> u8 {
   0
 }
 
+fn find_route(fight: Fight, options: Dodge) -> u8 {
+  goal = Goal {
+    player: Player { speed: options.speed.value, size: options.size.value },
+    start: options.player,
+    frames: options.frames,
+    spacing: options.grid,
+  }
+
+  match dodge.dodge(fight, goal) {
+    :shown(text) => {
+      print_lines(text)
+      0
+    }
+    :trapped(frame) => {
+      Console.print(
+        "no route on a grid of {goal.spacing.with_noun("pixel")} survives frame {frame}"
+      )
+      1
+    }
+  }
+}
+
 fn play_route(fight: Fight, path: Route, options: Replay) -> u8 {
   player = Player { speed: options.speed.value, size: options.size.value }
   ending = replay.replay(fight, path, player, world => {
@@ -94,6 +118,7 @@ fn describe(mishap: Mishap, fight: Fight) -> Text {
 fn perform(options: Options) -> u8 {
   match options.command {
     :run(script, settings) => with_fight(script, options, fight => run(fight, settings))
+    :dodge(script, settings) => with_fight(script, options, fight => find_route(fight, settings))
     :replay(script, route_file, settings) => {
       path = read_route(route_file)
       with_fight(script, options, fight => play_route(fight, path, settings))

@@ -93,3 +93,40 @@ test "a mistake in the route is refused with its line" with scenarios {
   expect sparks("replay fight route", falling, "frame 0 at 0,0\nframe 1 at -1,0")
     == refused("route:2: this is off the field")
 }
+
+const blast = `pattern main { wait 5 launch ball(x: 121, y: 211, size: 11) } pattern ball {}`
+
+test "dodge prints a route that replay accepts" with scenarios {
+  route = """
+    # This route survives 20 frames. Replay it with these options:
+    # --difficulty 0.5 --seed 1 --speed 2 --size 1
+    frame 0 at 120,210
+    frame 6 at 120,198      # up for 6 frames
+    frame 20 at 120,198     # wait for 14 frames
+
+    """
+  expect sparks("dodge fight --frames 20", blast) == CommandResult { stdout: route }
+  expect sparks("replay fight route", blast, route).stdout.ends_with("survived 20 frames\n")
+}
+
+test "dodge says when there's no route" with scenarios {
+  (option, grid) = each(("--speed 1.5", 6), ("--size 4", 6), ("--player 121,211 --grid 4", 4))
+  expect sparks("dodge fight {option}", blast) == CommandResult {
+    exit_code: 1,
+    stdout: "no route on a grid of {grid} pixels survives frame 6\n",
+  }
+}
+
+test "dodge refuses a pattern that aims" with scenarios {
+  script = `pattern main { if difficulty > 0.5 { turn to aim } }`
+  expect sparks("dodge fight --frames 5", script).exit_code == 0
+  expect sparks("dodge fight --difficulty 1", script) == refused(
+    "fight:1:38: on frame 1: this aims at the player, and a route can't be searched for a pattern that aims"
+  )
+}
+
+test "dodge refuses an option that's out of range" with scenarios {
+  option = each("--grid 0", "--grid 241", "--speed -1", "--size -1", "--player 0,-1")
+  result = sparks("dodge fight {option}", blast)
+  expect result.exit_code == 2 and result.stdout == "" and result.stderr.contains(option.cut(' ').0)
+}

@@ -1,6 +1,7 @@
 // The command line.
 import cli
 import ./geometry { Point }
+import ./grid { Spacing }
 import ./number { Frames, NonNegative, Number }
 import ./snapshot { View }
 
@@ -13,6 +14,7 @@ pub data Options {
 
 pub type Command =
   | run(script: cli.File, Run)                         // print snapshots and population counts
+  | dodge(script: cli.File, Dodge)                     // search for a route that survives
   | replay(script: cli.File, route: cli.File, Replay)  // play a route, and say if it survives
 
 pub data Run {
@@ -20,6 +22,14 @@ pub data Run {
   every: Interval = 60,         // print every Nth frame, and the last
   show: View = :picture,        // what to print of a frame
   player: Point = usual_start,  // where the player stands
+} where player.is_on_field(), "--player has to be on the field, from 0,0 to 240,240"
+
+pub data Dodge {
+  frames: Frames = 600,         // how many frames to survive
+  player: Point = usual_start,  // where the player starts
+  speed: Length = usual_speed,  // how far the player can move in a frame
+  size: Length = usual_size,    // the player's radius
+  grid: Spacing = 6,            // the distance between the grid's points
 } where player.is_on_field(), "--player has to be on the field, from 0,0 to 240,240"
 
 pub data Replay {
@@ -32,6 +42,13 @@ pub data Replay {
 pub Options is cli.Cli { difficulty as "-d --difficulty D", command as "COMMAND" }
 Command is cli.Cli
 Run is cli.Cli { show as "--show", player as "--player X,Y" }
+
+Dodge is cli.Cli {
+  player as "--player X,Y",
+  speed as "--speed PIXELS",
+  size as "--size PIXELS",
+  grid as "--grid PIXELS"
+}
 
 Replay is cli.Cli {
   speed as "--speed PIXELS", size as "--size PIXELS", show as "--show"

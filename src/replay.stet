@@ -35,7 +35,7 @@ spec fn world_on(frame: Frames, fight: Fight, route: Route) -> World fails Fault
   world_on(frame - 1, fight, route).next(fight, route.position_on(frame))
 }
 
-spec fn is_safe_on(frame: Frames, fight: Fight, route: Route, player: Player) -> Bool {
+pub spec fn is_safe_on(frame: Frames, fight: Fight, route: Route, player: Player) -> Bool {
   require frame <= route.last_frame()
 
   world_on(frame, fight, route) returns world

@@ -1,0 +1,41 @@
+// Turns what the search finds into the text that's shown, and replays that text before it's shown.
+import ./number { Frames }
+import ./replay
+import ./route
+import ./search { Goal }
+import ./world { Fight }
+
+// `shown` has the text of a route file.
+pub type Answer = shown(Text) | trapped(Frames)
+
+pub fn dodge(fight: Fight, goal: Goal) -> Answer {
+  // What's shown starts where the player does, lasts as long as was asked, and is safe throughout.
+  claim if succeeds and result is :shown(text) {
+    route.parse(text) returns path
+      and path.position_on(0) == goal.start
+      and path.last_frame() == goal.frames
+      and every frame in 0..=goal.frames { replay.is_safe_on(frame, fight, path, goal.player) }
+  }
+
+  text = match search.search(fight, goal) {
+    :found(proposal) => heading(fight, goal) + proposal.text()
+    :trapped(frame) => return :trapped(frame)
+  }
+
+  path = route.parse(text) catch _ { panic("the search's route can't be read back") }
+  if path.position_on(0) != goal.start or path.last_frame() != goal.frames {
+    panic("the search's route has the wrong start or length")
+  }
+
+  if replay.replay(fight, path, goal.player, _ => {}).mishap is not none {
+    panic("the search's route doesn't survive its replay")
+  }
+
+  :shown(text)
+}
+
+fn heading(fight: Fight, goal: Goal) -> Text {
+  "# This route survives {goal.frames.with_noun("frame")}. Replay it with these options:\n"
+    + "# --difficulty {number.text(fight.difficulty)} --seed {fight.seed}"
+    + " --speed {number.text(goal.player.speed)} --size {number.text(goal.player.size)}\n"
+}
