@@ -1,3 +1,4 @@
+import scan
 import ./helpers { boss_doing, fight_of }
 
 // Describes the projectiles on each frame from 1 on, with a bar between frames.
@@ -118,4 +119,136 @@ test "a seed repeats exactly, and another seed differs" {
   source = `pattern main { turn random(0, 360) accelerate random(1, 2) }`
   expect positions(fight_of(source, seed: 7), 2) == "121.217,59.609 | 122.434,59.218"
   expect positions(fight_of(source, seed: 8), 2) != positions(fight_of(source, seed: 7), 2)
+}
+
+type Few = Int where 0 <= it <= 3
+
+type Statement =
+  | wait(Few)
+  | launch
+  | vanish
+  | repeat(Few, List<Statement>)
+  | forever(List<Statement>)
+  | if_odd_frame(List<Statement>, List<Statement>)
+
+// Writes a block, in which each `launch` names this child.
+fn written(block: [Statement], child: Str) -> Text {
+  lines = block.map(statement => match statement {
+    :wait(frames) => "wait {frames}"
+    :launch => "launch {child}"
+    :vanish => "vanish"
+    :repeat(count, body) => "repeat {count} {written(body, child)}"
+    :forever(body) => "forever {written(body, child)}"
+    :if_odd_frame(odd, even) => "if frame % 2 {written(odd, child)} else {written(even, child)}"
+  })
+
+  "\{ {lines.join("\n")} }"
+}
+
+const horizon = 8
+
+// The model follows one projectile through its whole life at once, and not a frame at a time.
+data Life { clock: Int, launches: List<Int> = [], vanished_on: Int? = none }
+
+fn Life.is_over(self) -> Bool { @clock > horizon or @vanished_on is not none }
+
+fn Life.follow(edit self, block: [Statement]) {
+  for statement in block {
+    if @is_over() { return }
+    match statement {
+      :wait(frames) => @clock += frames
+      :launch => @launches.push(@clock)
+      :vanish => @vanished_on = @clock
+      :repeat(count, body) => for _ in 0..count { @follow(body) }
+      :forever(body) => while not @is_over() {
+        began = @clock
+        @follow(body)
+        @clock = max(@clock, began + 1)
+      }
+      :if_odd_frame(odd, even) => @follow(if @clock % 2 == 1 { odd } else { even })
+    }
+  }
+}
+
+// Adds a projectile and its descendants to the population of each frame and generation.
+fn add_family(
+  edit population: List<List<Int>>,
+  blocks: [List<Statement>],
+  generation: Int,
+  launched_on: Int,
+) {
+  var life = Life { clock: launched_on + 1 }
+  life.follow(blocks[generation])
+  for frame in launched_on..(life.vanished_on else horizon + 1) {
+    population[frame][generation] += 1
+  }
+
+  for frame in life.launches { add_family(edit population, blocks, generation + 1, frame) }
+}
+
+test "populations match a model of each projectile's life" (
+  boss: List<Statement>,
+  shell: List<Statement>,
+) {
+  var expected = List.filled(horizon + 1, List.filled(3, 0))
+  add_family(edit expected, [boss, shell, []], 0, 0)
+
+  fight = fight_of(
+    "pattern main {written(boss, "shell")} pattern shell {written(shell, "spark")} pattern spark \{}"
+  )
+  var world = World.new(fight, none)
+  for frame in 1..=horizon {
+    world = world.next(fight, none)
+    counts = List.filled_by(3, pattern => world.projectiles.count(each => each.pattern == pattern))
+    expect counts == expected[frame]
+  }
+}
+
+const every_feature = `
+  pattern main(n = scale(2, 3)) looks "B" {
+    let a = -1.5  # a comment
+    forever {
+      repeat n as i { launch shot(x: x + i, speed: 9 / n, size: abs(a), k: random(0, 2)) }
+      if not a < 0 and age % 2 == 1 { vanish } else if a or 0 { set a = sin(a) * 3 }
+      wait 1
+    }
+  }
+  pattern shot(n, k) { turn to aim over n accelerate k over 2 }
+  `
+
+test "a damaged script is refused or runs, and never panics" {
+  run_briefly(every_feature)
+  for at in 0..every_feature.size {
+    for damage in ["", "-", "0", "9", "(", "}", "é", "\""] {
+      source = "{every_feature[..at]}{damage}{every_feature[at + 1..]}"
+      run_briefly(source) catch e {
+        match e {
+          scan.ParseError(mistake) => expect mistake.offset <= source.size
+          Fault(fault) => expect fault.at < source.size
+        }
+      }
+    }
+  }
+}
+
+fn run_briefly(source: Str) {
+  fight = fight_of(source)
+  player = Point { x: 0, y: 0 }
+  var world = World.new(fight, player)
+  for _ in 0..4 { world = world.next(fight, player) }
+}
+
+test "the largest numbers give a result or a fault, and never a panic" {
+  huge = each("1000000000", "-1000000000", "0.001")
+  body = each(
+    "wait {huge}",
+    "turn {huge} over 1000000000 turn to {huge} over 2",
+    "accelerate to {huge} accelerate to -{huge} over 2",
+    "launch main(x: {huge}, heading: {huge}) launch main(speed: {huge}, size: {huge})",
+    "turn sin({huge}) + cos({huge}) + floor({huge}) % {huge} turn random(-abs({huge}), abs({huge}))",
+  )
+  run_briefly("pattern main \{ {body} }") catch Fault(fault) {
+    expect huge == "-1000000000" and fault.problem is :negative_frames | :negative_size
+      or huge == "1000000000" and fault.problem is :out_of_range
+  }
 }
