@@ -99,7 +99,7 @@ fn play_route(fight: Fight, path: Route, options: Replay) -> u8 {
   position = path.position_on(frame)
   print_lines(options.show.show(ending.world, fight.script, position))
   mishap = ending.mishap else {
-    Console.print("survived {frame.with_noun("frame")}")
+    Console.print("survived to frame {frame}")
     return 0
   }
 

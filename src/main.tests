@@ -75,7 +75,7 @@ const falling = `pattern main { accelerate 3 }`
 test "replay prints snapshots, and says that the player survived" with scenarios {
   route = "frame 0 at 120,210\nframe 2 at 124,210\nframe 60 at 124,210"
   expect sparks("replay fight route --every 30 --show counts", falling, route) == CommandResult {
-    stdout: "frame 30: 1 alive (main 1)\nframe 60: 1 alive (main 1)\nsurvived 60 frames\n",
+    stdout: "frame 30: 1 alive (main 1)\nframe 60: 1 alive (main 1)\nsurvived to frame 60\n",
   }
 }
 
@@ -106,7 +106,7 @@ test "dodge prints a route that replay accepts" with scenarios {
 
     """
   expect sparks("dodge fight --frames 20", blast) == CommandResult { stdout: route }
-  expect sparks("replay fight route", blast, route).stdout.ends_with("survived 20 frames\n")
+  expect sparks("replay fight route", blast, route).stdout.ends_with("survived to frame 20\n")
 }
 
 test "dodge says when there's no route" with scenarios {
