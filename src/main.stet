@@ -17,8 +17,10 @@ import ./world { Fight, World }
 // Input that can't be used, with the message for the user.
 type Refusal { message: Text }
 
+// Some editors begin a file with a byte-order mark, which the designer can't see.
 fn read_text(file: cli.File) -> Text {
-  io.read_text(file.path()) catch e { fail Refusal { message: "{e.unquoted()}" } }
+  text = io.read_text(file.path()) catch e { fail Refusal { message: "{e.unquoted()}" } }
+  text.trim_prefix("\u{feff}")
 }
 
 fn read_route(file: cli.File) -> Route {

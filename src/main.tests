@@ -59,6 +59,10 @@ test "a mistake in the script is refused with its line" with scenarios {
   expect sparks("run fight", script) == refused(message)
 }
 
+test "a script may have a byte-order mark and CR LF line ends" with scenarios {
+  expect sparks("run fight", "\u{feff}pattern main \{\r\n  wait 1 # rest\r\n}\r\n").exit_code == 0
+}
+
 test "a missing script is refused" with scenarios {
   expect sparks("run other", rings) == refused("other: no such file or folder")
 }
