@@ -8,6 +8,8 @@
 - **Can a fast projectile pass through the player between two frames?** We decided that it can.
   Hits are tested once a frame, after everything has moved. If the studio's game tests the whole
   path, a route past projectiles that cross the player in one frame might fail there.
+- **Should the population have a cap?** The spec gives none, so there's none. A pattern that splits
+  without end runs until it's interrupted or memory runs out.
 - **Which patterns "aim at the player"?** We decided on those that read `aim` in the frames that are
   searched. A script that only aims at a higher difficulty, or later on, can still be searched.
 
@@ -17,7 +19,40 @@
 2. The same script, options and seed give exactly the same output, on any machine.
 3. A route that's shown never moves the player faster than their speed, or off the field.
 4. A route that's shown touches no projectile on any frame when it's replayed.
-5. The search says that there's no route only if there's none on its grid. It gives no answer for a
+5. The search says that there's no route only if there's none on its grid. It shows no route for a
    pattern that aims.
-6. A mistake in a script is reported with its line. It never crashes the command, and a number that
-   doesn't fit is never quietly wrapped or clamped.
+6. A mistake in a script is reported with its line, and a number that doesn't fit is never
+   quietly wrapped or clamped.
+
+## Other rules
+
+Scripts
+- A number is within a billion of 0. Products and quotients round toward 0, and `%` takes the sign of
+  its right side. A literal or an option with more than three decimals is refused.
+- Counts of frames and of repeats round down. A negative count of frames or a negative size is a
+  mistake, and a negative `repeat` does nothing. A repeat's counter can't be set.
+- `scale` carries on in a straight line beyond difficulties 0 and 1.
+- `random(low, high)` can give `low`, and gives `high` only if they're equal. All projectiles draw
+  from one sequence, in the order that they were launched.
+- A turn or an acceleration takes its first step on the frame that starts it, and replaces one
+  that's under way. A negative speed moves backward. `turn to` the opposite heading goes clockwise.
+- `aim` is down if the player is exactly on the projectile. In a replay, the player moves first.
+- A launch's values, and a parameter's default, are worked out by the launcher. A default can't use
+  variables. The child gets copies.
+- A launch more than 60 pixels past an edge does nothing, and isn't counted.
+- A variable lasts to the end of its block, and can't reuse a name that's in scope or built in.
+- `looks` takes one visible ASCII character other than `@`, and is `*` if it's left out.
+- To protect the stack, nesting beyond about 200 blocks or 160 parentheses is refused.
+
+Hits and routes
+- The player and the projectiles are discs, and touching is a hit. The boss can hit, and so can a
+  projectile on the frame of its launch, or from beyond the edge.
+- The grid passes through the player's start. The player waits on a point, or moves to one of its
+  eight neighbors in the fewest whole frames that their speed allows, so at most one point a frame.
+- The route that's shown spends the fewest frames moving, of those that end on a point of the grid.
+  If there are none, it ends in the middle of a move.
+- The search stops at the first frame that no route survives, so it doesn't see a later mistake or aim.
+
+Snapshots
+- A character is 4 by 8 pixels, and marks a projectile's center, whatever its size. The player hides
+  a projectile, and an older projectile hides a newer one. Counts include those beyond the edge.
