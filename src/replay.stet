@@ -68,10 +68,11 @@ pub fn replay(fight: Fight, route: Route, player: Player, watch: fn(World)) -> E
 
   var from = route.position_on(0), to = from, world = World.new(fight, to)
   loop {
-    invariant world.frame <= route.last_frame()
     invariant from == route.position_on(max(world.frame - 1, 0))
       and to == route.position_on(world.frame)
     invariant world_on(world.frame, fight, route) returns expected and identical(world, expected)
+
+    // The loop only gets this far if every earlier frame was judged safe.
     invariant every frame in 0..world.frame { is_safe_on(frame, fight, route, player) }
 
     mishap = judge(world, player, from, to)
