@@ -34,12 +34,15 @@ Scripts
 - `scale` carries on in a straight line beyond difficulties 0 and 1.
 - `random(low, high)` can give `low`, and gives `high` only if they're equal. All projectiles draw
   from one sequence, in the order that they were launched.
+- A launch draws for its parameters in the order that their pattern lists them, and then for `x`,
+  `y`, `heading`, `speed` and `size`, however it's written. An amount draws before its `over`, and an
+  expression from left to right. `random(n, n)` draws nothing, and nor does what `and` or `or` skips.
 - A turn or an acceleration takes its first step on the frame that starts it, and replaces one
   that's under way. A negative speed moves backward. `turn to` the opposite heading goes clockwise.
 - `aim` is down if the player is exactly on the projectile. In a replay, the player moves first.
 - A launch's values, and a parameter's default, are worked out by the launcher. A default can't use
   variables. The child gets copies.
-- A launch more than 60 pixels past an edge does nothing, and isn't counted.
+- A launch more than 60 pixels past an edge makes no projectile and isn't counted, but still draws.
 - A variable lasts to the end of its block, and can't reuse a name that's in scope or built in.
 - `looks` takes one visible ASCII character other than `@`, and is `*` if it's left out.
 - To protect the stack, nesting beyond about 200 blocks or 160 parentheses is refused.

@@ -28,6 +28,34 @@ cmp first out
 expect_exit 0 "$PROGRAM" run fight --show positions --seed 6
 if cmp -s first out; then echo "two seeds gave the same run"; exit 1; fi
 
+# A long fight that draws all over its script still goes as it did when these were recorded.
+cat > tangle <<'END'
+pattern main(arms = floor(random(3, 6))) {
+  forever {
+    repeat arms as i {
+      launch shell(speed: random(1, 2), heading: 360 * i / arms + random(-9, 9), size: random(1, 4))
+    }
+    wait random(scale(20, 5), 30)
+  }
+}
+pattern shell(arms, curl = random(-200, 200)) {
+  turn curl over random(10, 50)
+  accelerate to random(-3, 1) over random(20, 60)
+  wait random(20, 40)
+  repeat arms { launch dart(y: y + 5 * cos(random(0, 360)), x: x + 5 * sin(age * curl)) wait 2 }
+  if random(0, 1) < 0.7 or abs(speed) < 0.5 { vanish }
+}
+pattern dart { turn to aim + random(-20, 20) over 7 accelerate to max(1, frame % 3.5) over 11 }
+END
+expect_checksum() {
+  expect_exit 0 "$PROGRAM" run tangle --show positions --every 10 --seed "$1"
+  cksum < out > checksum
+  expect_text checksum "$2"
+}
+
+expect_checksum 9 '3622226689 275966'
+expect_checksum -9 '595101717 443615'
+
 expect_exit 2 "$PROGRAM" run missing
 expect_text err 'no such file or folder'
 
