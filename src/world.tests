@@ -72,6 +72,23 @@ test "a script carries on during a change, and a new change replaces the old one
   expect positions(boss_doing("turn to 90 accelerate 2 over 2"), 3) == "121,60 | 123,60 | 125,60"
 }
 
+test "an acceleration carries on through 0, and a negative speed moves backward" {
+  expect speeds("accelerate 2 accelerate -12 over 3", 4) == "-2 | -6 | -10 | -10"
+  expect speeds("accelerate to -10 over 3", 3) == "-3.333 | -6.666 | -10"
+  expect speeds("accelerate -9 accelerate to 3 over 3", 3) == "-5 | -1 | 3"
+  expect positions(boss_doing("accelerate to -120 over 3"), 3) == "120,20 | 120,-60 | "
+}
+
+test "a change can be large and long" {
+  expect speeds("accelerate to -1000000000 over 1000000000", 3) == "-1 | -2 | -3"
+  expect headings("turn 1 over 3000", 3001).ends_with("| 180.999 | 181 | 181")
+}
+
+test "a child doesn't inherit a change that's under way" {
+  expect speeds("accelerate 4 over 4 wait 1 launch spark", 3) == "1 | 2 1 | 3 1"
+  expect headings("turn 4 over 4 wait 1 launch spark", 3) == "181 | 182 181 | 183 181"
+}
+
 test "a repeat counts from 0, and works out its count once" {
   body = `let n = 3.5 repeat n as i { set n = 0 launch spark(speed: i) } vanish`
   expect speeds(body, 1) == "0 1 2"
