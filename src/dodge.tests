@@ -1,17 +1,17 @@
-// Compares the whole search with a plain model, on small fights with large, fast projectiles.
+// Compares the whole search with a plain model.
 import random
 import ./geometry { Point }
-import ./helpers { boss_doing }
+import ./helpers { boss_doing, fight_of }
 import ./replay { Player }
 import ./world { World }
 
-const frames = 14
+const barrage_frames = 14
 
 // Builds a fight from a seed, since generated numbers lean toward values that would miss the
 // player.
 fn barrage(edit rng: random.Rng) -> Fight {
   var body = ""
-  for _ in 0..rng.between(1, frames) {
+  for _ in 0..rng.between(1, barrage_frames) {
     body.add(`repeat random(0, 4) { launch spark(x: random(-20, 260), y: random(-20, 260), `)
     body.add(`heading: random(0, 360), speed: random(0, 25), size: random(5, 60)) } wait 1 `)
   }
@@ -38,6 +38,7 @@ data Prediction { last_alive: Int, least_moving: Int? }
 
 // Tries every move, from every point and frame that can be reached.
 fn predict(fight: Fight, goal: Goal) -> Prediction {
+  frames = goal.frames
   var worlds: List<World> = [World.new(fight, none)]
   for frame in 0..frames { worlds.push(worlds[frame].next(fight, none)) }
   if not model_is_safe(worlds[0], goal.start.x, goal.start.y, goal.player.size) {
@@ -76,40 +77,110 @@ fn predict(fight: Fight, goal: Goal) -> Prediction {
   Prediction { last_alive, least_moving: reached[frames].values().min() }
 }
 
+// How many of the compared searches ended in each way. They have to be varied to mean much.
+data Tally { trapped: Int = 0, moved: Int = 0, unfinished: Int = 0 }
+
+fn Tally.compare(edit self, fight: Fight, goal: Goal) {
+  prediction = predict(fight, goal)
+  match dodge(fight, goal) {
+    :trapped(frame) => {
+      expect frame == prediction.last_alive + 1 and frame <= goal.frames
+      @trapped += 1
+    }
+    :shown(text) => {
+      expect prediction.last_alive == goal.frames
+      path = route.parse(text)
+      moving =
+        List.filled_by(goal.frames, i => Int(path.position_on(i) != path.position_on(i + 1))).sum()
+      if prediction.least_moving is some(least) { expect moving == least } else { @unfinished += 1 }
+
+      if moving > 0 { @moved += 1 }
+    }
+  }
+}
+
 test "the search finds a route exactly when the model does, and moves as little" {
-  var trapped = 0, moved = 0, unfinished = 0
+  var tally = Tally {}
   for seed in 0..1500 {
     var rng = random.new(seed)
     fight = barrage(edit rng)
     goal = Goal {
       player: Player { speed: rng.between(5000, 50_000), size: rng.between(0, 8000) },
       start: Point { x: rng.between(0, 240) * 1000, y: rng.between(0, 240_000) },
-      frames,
+      frames: barrage_frames,
       spacing: rng.between(25, 80),
     }
 
-    prediction = predict(fight, goal)
-    match dodge(fight, goal) {
-      :trapped(frame) => {
-        expect frame == prediction.last_alive + 1
-        trapped += 1
-      }
-      :shown(text) => {
-        expect prediction.last_alive == frames
-        path = route.parse(text)
-        moving =
-          List.filled_by(frames, i => Int(path.position_on(i) != path.position_on(i + 1))).sum()
-        if prediction.least_moving is some(least) {
-          expect moving == least
-        } else {
-          unfinished += 1
-        }
-
-        if moving > 0 { moved += 1 }
-      }
-    }
+    tally.compare(fight, goal)
   }
 
-  // The fights have to be varied for the comparison to mean much.
-  expect trapped > 100 and moved > 50 and unfinished > 0
+  expect tally.trapped > 100 and tally.moved > 50 and tally.unfinished > 0
+}
+
+// What `dodge` searches for if it's given no options.
+const usual = Goal {
+  player: Player { speed: 2000, size: 1000 },
+  start: Point { x: 120_000, y: 210_000 },
+  frames: 600,
+  spacing: 6,
+}
+
+// Ragged rings of small sparks close in on a point, so the player has to find a gap in each.
+fn ambush(edit rng: random.Rng, center: Point) -> Fight {
+  spark = "x: {number.text(center.x)} - 20 * sin(a), y: {number.text(center.y)} + 20 * cos(a), "
+    + "heading: a, speed: pace, size: random(1, 3)"
+  ring = "repeat n as i \{ let a = 360 * i / n + random(0, 5) launch spark({spark}) }"
+  body = "let n = {rng.between(4, 24)} let pace = random(0.5, 2) repeat 2 \{ {ring} wait 8 }"
+  Fight { ..boss_doing(body), seed: rng.below(1_000_000) }
+}
+
+test "the search matches the model with the usual grid and speed, and small sparks" {
+  set_time_limit(120s)
+  var tally = Tally {}
+  for seed in 0..1000 {
+    var rng = random.new(seed)
+    goal = Goal { ..usual, frames: rng.between(5, 45) }
+    tally.compare(ambush(edit rng, goal.start), goal)
+  }
+
+  expect tally.trapped > 200 and tally.moved > 200 and tally.unfinished > 0
+}
+
+test "the search matches the model with other fine grids and low speeds, beside the edges" {
+  set_time_limit(120s)
+  var tally = Tally {}
+  for seed in 0..1000 {
+    var rng = random.new(seed)
+    goal = Goal {
+      player: Player { speed: rng.between(300, 4000), size: rng.between(0, 2000) },
+      start: Point {
+        x: rng.below(2) * 220_000 + rng.between(0, 20_000),
+        y: rng.below(2) * 220_000 + rng.between(0, 20) * 1000,
+      },
+      frames: rng.between(5, 30),
+      spacing: rng.between(1, 24),
+    }
+
+    tally.compare(ambush(edit rng, goal.start), goal)
+  }
+
+  expect tally.trapped > 200 and tally.moved > 200 and tally.unfinished > 0
+}
+
+// The player has to cross the field to the gap in each falling wall.
+test "the search matches the model for all 600 frames of a usual search" {
+  set_time_limit(120s)
+  fight = fight_of(`
+    pattern main {
+      forever {
+        let gap = random(40, 200)
+        repeat 41 as i { if abs(6 * i - gap) > 5 { launch spark(x: 6 * i, y: 0, speed: 3) } }
+        wait 90
+      }
+    }
+    pattern spark {}
+    `)
+  var tally = Tally {}
+  tally.compare(fight, usual)
+  expect tally.moved == 1
 }
