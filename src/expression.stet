@@ -1,5 +1,5 @@
 // The expressions in a script, and how they're worked out. Truth is 1, and falsehood is 0.
-import random
+import random { Rng }
 import ./geometry { Heading, Point }
 import ./number { Frames, NonNegative, Number }
 
@@ -58,7 +58,49 @@ pub data Context {
 
 pub fn in_range(value: Int) -> Number { Number.of(value) else fail Problem.out_of_range }
 
-pub fn Expression.evaluate(self, context: Context, edit rng: random.Rng) -> Number fails Problem {
+// An expression's value, and the generator after its draws, which go from left to right. A proof
+// can't look inside `evaluate`, since it's recursive, so claims use this in its place.
+pub spec fn Expression.outcome(self, context: Context, rng: Rng) -> (Number, Rng) fails Problem {
+  match self {
+    :literal(value) => (value, rng)
+    :variable(slot) => (context.variables.get(slot) else 0, rng)
+    :reading(reading) => (context.read(reading), rng)
+    :unary(function, operand) => {
+      (value, after) = operand.outcome(context, rng)
+      (function.apply(value), after)
+    }
+    :binary(function, first, second) => {
+      (a, after_first) = first.outcome(context, rng)
+      (b, after_second) = second.outcome(context, after_first)
+      var after = after_second
+      value = function.apply(a, b, context.difficulty, edit after)
+      (value, after)
+    }
+    :chain(first, links) => {
+      (value, after) = first.outcome(context, rng)
+      chained(value, links, 0, context, after)
+    }
+  }
+}
+
+// The outcome of a chain that has come to `value` before the link at `at`.
+spec fn chained(value: Number, links: [Link], at: Int, context: Context, rng: Rng) -> (Number, Rng)
+    fails Problem {
+  if not (0 <= at < links.size) { return (value, rng) }
+
+  link = links[at]
+  if link.operator is :both and value == 0 { return (0, rng) }
+  if link.operator is :either and value != 0 { return (number.one, rng) }
+
+  (operand, after) = link.operand.outcome(context, rng)
+  chained(link.operator.apply(value, operand), links, at + 1, context, after)
+}
+
+pub fn Expression.evaluate(self, context: Context, edit rng: Rng) -> Number fails Problem {
+  spec expected = @outcome(context, old rng)
+  claim if succeeds { identical((result, rng), expected) }
+  claim if fails problem { expected fails problem }
+
   match self {
     :literal(value) => value
     :variable(slot) => context.variables[slot]
@@ -71,7 +113,12 @@ pub fn Expression.evaluate(self, context: Context, edit rng: random.Rng) -> Numb
     }
     :chain(first, links) => {
       var value = first.evaluate(context, edit rng)
-      for link in links {
+      for at, link in links {
+        spec rest = chained(value, links, at, context, rng)
+
+        invariant if rest returns outcome { identical(expected, outcome) }
+        invariant if rest fails problem { expected fails problem }
+
         if link.operator is :both and value == 0 { return truth(false) }
         if link.operator is :either and value != 0 { return truth(true) }
         value = link.operator.apply(value, link.operand.evaluate(context, edit rng))
@@ -113,7 +160,7 @@ fn Unary.apply(self, value: Number) -> Number {
   }
 }
 
-fn Binary.apply(self, a: Number, b: Number, difficulty: Number, edit rng: random.Rng) -> Number {
+fn Binary.apply(self, a: Number, b: Number, difficulty: Number, edit rng: Rng) -> Number {
   match self {
     :min => min(a, b)
     :max => max(a, b)

@@ -30,14 +30,78 @@ pub type Projectile {
   resumes_on: Int = 0,
 }
 
+// Whether it was launched on this frame, has run none of its script, and is ready to start.
+pub spec fn Projectile.is_new_on(self, frame: Int) -> Bool {
+  @launched_on == frame
+    and @age == 0
+    and not @is_gone
+    and @next_instruction == 0
+    and @resumes_on <= frame + 1
+    and @turning is none
+    and @accelerating is none
+}
+
+// The values of some expressions, worked out in order, and the generator after their draws.
+spec fn outcomes(expressions: [Expression], context: Context, rng: Rng) -> (List<Number>, Rng)
+    fails Problem {
+  claim if succeeds { result.0.size == expressions.size }
+
+  last = expressions.last() else return ([], rng)
+  (earlier, before) = outcomes(expressions[..expressions.size - 1], context, rng)
+  (value, after) = last.outcome(context, before)
+  (earlier + [value], after)
+}
+
+// What a launch asks for, and the generator after its draws.
+spec data Request {
+  arguments: List<Number>,
+  x: Int,
+  y: Int,
+  heading: Int,
+  speed: Int,
+  size: Int,
+  rng: Rng,
+}
+
+// Designers' seeds rely on the order of these draws.
+spec fn request(order: Launch, launcher: Context, rng: Rng) -> Request fails Problem {
+  (arguments, after_arguments) = outcomes(order.arguments, launcher, rng)
+  (x, after_x) = order.x.outcome(launcher, after_arguments)
+  (y, after_y) = order.y.outcome(launcher, after_x)
+  (heading, after_heading) = order.heading.outcome(launcher, after_y)
+  (speed, after_speed) = order.speed.outcome(launcher, after_heading)
+  (size, after_size) = order.size.outcome(launcher, after_speed)
+  Request { arguments, x, y, heading, speed, size, rng: after_size }
+}
+
 // Returns none if the projectile would start beyond the field's margin.
 pub fn launch(script: Script, order: Launch, launcher: Context, edit rng: Rng) -> Projectile? {
+  spec asked = request(order, launcher, old rng)
+  claim if succeeds { identical(rng, asked.rng) }
+  claim if succeeds {
+    (result is not none) == (-60_000 <= asked.x <= 300_000 and -60_000 <= asked.y <= 300_000)
+  }
+
+  claim if succeeds and result is some(child) { child.is_new_on(launcher.frame) }
   claim if succeeds and result is some(child) {
-    child.launched_on == launcher.frame and child.age == 0
+    child.pattern == order.pattern
+      and child.position.x == asked.x
+      and child.position.y == asked.y
+      and child.heading == asked.heading.floor_mod(360_000)
+      and child.speed == asked.speed
+      and child.size == asked.size
+      and asked.arguments.is_prefix_of(child.variables)
   }
 
   var variables = List<Number>.filled(script.patterns[order.pattern].variable_count, 0)
-  for slot, argument in order.arguments { variables[slot] = argument.evaluate(launcher, edit rng) }
+  for slot, argument in order.arguments {
+    invariant outcomes(order.arguments[..slot], launcher, old rng) returns (values, after)
+      and values.is_prefix_of(variables)
+      and identical(rng, after)
+
+    variables[slot] = argument.evaluate(launcher, edit rng)
+  }
+
   x = order.x.evaluate(launcher, edit rng)
   y = order.y.evaluate(launcher, edit rng)
   heading = geometry.heading_of(order.heading.evaluate(launcher, edit rng))
