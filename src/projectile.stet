@@ -119,6 +119,12 @@ pub fn launch(script: Script, order: Launch, launcher: Context, edit rng: Rng) -
   }
 }
 
+spec fn children_so_far() -> List<Projectile> {
+  launch.calls.filter_map(call => call.result else none)
+}
+
+spec fn has_vanished() -> Bool { Projectile.perform(action: :vanish) called }
+
 // Runs the script until it waits, and then moves. Returns the projectiles that this one launched.
 pub fn Projectile.act(
   edit self,
@@ -127,14 +133,39 @@ pub fn Projectile.act(
   edit rng: Rng,
 ) -> List<Projectile> {
   claim if succeeds { @age == old @age + 1 and @launched_on == old @launched_on }
+
+  // A projectile that's new on one frame starts its script on the next.
+  claim if succeeds
+      and (old self).is_new_on(now.frame - 1)
+      and script.patterns[@pattern].code.first() is some(first) {
+    Projectile.perform(action: first.action) called
+  }
+
+  // It moves once, and it's only gone if its script vanishes or that move passes the margin.
   claim if succeeds {
-    every child in result { child.launched_on == now.frame and child.age == 0 }
+    match (old @position).moved(@heading, @speed) {
+      some(position) => @position == position and @is_gone == (old @is_gone or has_vanished())
+      none => @is_gone
+    }
+  }
+
+  // It returns every child, just as `launch` made it.
+  claim if succeeds { result == children_so_far() }
+  claim if succeeds {
+    every child in result { child.is_new_on(now.frame) }
   }
 
   @age += 1
   var children = List<Projectile>()
   code = script.patterns[@pattern].code
   while @resumes_on <= now.frame and @next_instruction < code.size and not @is_gone {
+    invariant children == children_so_far()
+    invariant @is_gone == (old @is_gone or has_vanished())
+    invariant if (old self).is_new_on(now.frame - 1) and code.first() is some(first) {
+      Projectile.perform(action: first.action) called
+        or @next_instruction == 0 and @resumes_on <= now.frame and not @is_gone
+    }
+
     instruction = code[@next_instruction]
     @next_instruction += 1
     child = @perform(instruction.action, script, now, edit rng) catch problem {
@@ -146,6 +177,17 @@ pub fn Projectile.act(
 
   @move()
   children
+}
+
+// For claims, which can't edit: what `act` leaves and returns, or none if it fails.
+pub fn Projectile.after_acting(
+  take self,
+  script: Script,
+  now: Conditions,
+  take rng: Rng,
+) -> (Projectile, List<Projectile>, Rng)? {
+  children = @act(script, now, edit rng) catch _ { return none }
+  (self, children, rng)
 }
 
 // Returns the projectile that the action launched, if any.

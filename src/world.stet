@@ -17,10 +17,14 @@ pub type World {
 }
   // A projectile acts once on each frame after the one that launched it, and never on that one.
   claim every each in @projectiles { each.age == @frame - each.launched_on }
+  claim every each in @projectiles {
+    if each.launched_on == @frame { each.is_new_on(@frame) }
+  }
 
 // Returns frame 0, on which the boss has been launched and hasn't yet acted.
 pub fn World.new(fight: Fight, player: Point?) -> World uses nothing {
   claim if succeeds { result.frame == 0 }
+  claim if succeeds { result.projectiles is [only] and only.is_new_on(0) }
 
   origin = Context {
     variables: [],
@@ -43,14 +47,39 @@ pub fn World.new(fight: Fight, player: Point?) -> World uses nothing {
   World { frame: 0, projectiles: [boss], launched: 1, rng }
 }
 
+// Some projectiles after each has acted once, in order, and all the children that they launched.
+spec data Round { actors: List<Projectile>, children: List<Projectile>, rng: Rng }
+
+spec fn round_of(projectiles: [Projectile], script: Script, now: Conditions, rng: Rng) -> Round? {
+  last = projectiles.last() else return Round { actors: [], children: [], rng }
+  earlier = try round_of(projectiles[..projectiles.size - 1], script, now, rng)
+  (actor, children, after) = try last.after_acting(script, now, earlier.rng)
+  Round { actors: earlier.actors + [actor], children: earlier.children + children, rng: after }
+}
+
 // Returns the next frame. `player` is where `aim` points, and if it's none, aiming is a fault.
 pub fn World.next(take self, fight: Fight, player: Point?) -> World uses nothing {
   claim if succeeds { result.frame == old @frame + 1 }
 
+  // The next frame has every survivor and then every child, untouched, and nothing else.
+  spec conditions = Conditions { frame: old @frame + 1, difficulty: fight.difficulty, player }
+  claim if succeeds {
+    round_of(@projectiles, fight.script, conditions, @rng) is some(round)
+      and result.projectiles == round.actors.filter(each => not each.is_gone) + round.children
+      and result.launched == @launched + round.children.size
+      and identical(result.rng, round.rng)
+  }
+
   now = Conditions { frame: @frame + 1, difficulty: fight.difficulty, player }
   launched_before = @launched
   var rng = @rng, projectiles = take @projectiles, children = List<Projectile>()
-  for edit each in projectiles { children.append(each.act(fight.script, now, edit rng)) }
+  for at, edit each in projectiles {
+    invariant round_of((old @projectiles)[..at], fight.script, now, old @rng) is some(round)
+      and identical(round, Round { actors: projectiles[..at], children, rng })
+    invariant identical(projectiles[at..], (old @projectiles)[at..])
+
+    children.append(each.act(fight.script, now, edit rng))
+  }
 
   launched = launched_before + children.size
   projectiles.retain(each => not each.is_gone)
