@@ -17,6 +17,9 @@ pub fn dodge(fight: Fight, goal: Goal) -> Answer {
       and every frame in 0..=goal.frames { replay.is_safe_on(frame, fight, path, goal.player) }
   }
 
+  // No route is shown for a pattern that aims.
+  claim if succeeds and result is :shown(_) { fight.unaimed_on(goal.frames) is not none }
+
   text = match search.search(fight, goal) {
     :found(proposal) => heading(fight, goal) + proposal.text()
     :trapped(frame) => return :trapped(frame)

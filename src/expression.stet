@@ -56,6 +56,8 @@ pub data Context {
   player: Point?,
 }
 
+pub spec fn Context.without_player(self) -> Context { Context { ..self, player: none } }
+
 pub fn in_range(value: Int) -> Number { Number.of(value) else fail Problem.out_of_range }
 
 // An expression's value, and the generator after its draws, which go from left to right. A proof
@@ -100,7 +102,11 @@ pub fn Expression.evaluate(self, context: Context, edit rng: Rng) -> Number fail
   spec expected = @outcome(context, old rng)
   claim if succeeds { identical((result, rng), expected) }
   claim if fails problem { expected fails problem }
+  claim if @outcome(context.without_player(), old rng) returns alone {
+    succeeds and identical((result, rng), alone)
+  }
 
+  proof ignores_player(self, context, rng)
   match self {
     :literal(value) => value
     :variable(slot) => context.variables[slot]
@@ -187,5 +193,41 @@ fn Operator.apply(self, a: Number, b: Number) -> Number {
     :divide | :remainder if b == 0 => fail Problem.division_by_zero
     :divide => number.divide(a, b) else fail Problem.out_of_range
     :remainder => a.floor_mod(b)
+  }
+}
+
+// An expression that has a value with no player has that value wherever the player is.
+proof fn ignores_player(expression: Expression, context: Context, rng: Rng) {
+  spec empty = context.without_player()
+  claim if expression.outcome(empty, rng) returns alone {
+    identical(expression.outcome(context, rng), alone)
+  }
+
+  if expression is :unary(_, operand) { ignores_player(operand, context, rng) }
+  if expression is :binary(_, first, second) {
+    ignores_player(first, context, rng)
+    if first.outcome(empty, rng) returns (_, after) { ignores_player(second, context, after) }
+  }
+
+  if expression is :chain(first, links) {
+    ignores_player(first, context, rng)
+    if first.outcome(empty, rng) returns (value, after) {
+      chain_ignores_player(value, links, 0, context, after)
+    }
+  }
+}
+
+proof fn chain_ignores_player(value: Number, links: [Link], at: Int, context: Context, rng: Rng) {
+  spec empty = context.without_player()
+  claim if chained(value, links, at, empty, rng) returns alone {
+    identical(chained(value, links, at, context, rng), alone)
+  }
+
+  if 0 <= at < links.size {
+    ignores_player(links[at].operand, context, rng)
+    if links[at].operand.outcome(empty, rng) returns (operand, after)
+        and links[at].operator.apply(value, operand) returns next {
+      chain_ignores_player(next, links, at + 1, context, after)
+    }
   }
 }

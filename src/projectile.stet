@@ -8,6 +8,8 @@ import ./script { Action, Launch, Script }
 // What's the same for every projectile in a frame.
 pub data Conditions { frame: Frames, difficulty: Number, player: Point? }
 
+spec fn Conditions.without_player(self) -> Conditions { Conditions { ..self, player: none } }
+
 // A problem that a running script met. `at` is an offset in its text.
 pub data Fault { problem: Problem, at: Size, frame: Frames }
 
@@ -93,11 +95,24 @@ pub fn launch(script: Script, order: Launch, launcher: Context, edit rng: Rng) -
       and asked.arguments.is_prefix_of(child.variables)
   }
 
+  spec alone = after_launching(script, order, launcher.without_player(), old rng)
+  claim if alone is some(expected) { succeeds and identical((result, rng), expected) }
+
   var variables = List<Number>.filled(script.patterns[order.pattern].variable_count, 0)
   for slot, argument in order.arguments {
     invariant outcomes(order.arguments[..slot], launcher, old rng) returns (values, after)
       and values.is_prefix_of(variables)
       and identical(rng, after)
+    invariant if alone is not none {
+      identical(
+        variables,
+        launch.given(script, order, launcher.without_player(), old rng).after(slot).variables,
+      )
+        and identical(
+          rng,
+          launch.given(script, order, launcher.without_player(), old rng).after(slot).rng,
+        )
+    }
 
     variables[slot] = argument.evaluate(launcher, edit rng)
   }
@@ -155,9 +170,14 @@ pub fn Projectile.act(
     every child in result { child.is_new_on(now.frame) }
   }
 
+  spec empty = now.without_player()
+  spec alone = (old self).after_acting(script, empty, old rng)
+  claim if alone is some(expected) { succeeds and identical((self, result, rng), expected) }
+
   @age += 1
   var children = List<Projectile>()
   code = script.patterns[@pattern].code
+  spec var passes = 0
   while @resumes_on <= now.frame and @next_instruction < code.size and not @is_gone {
     invariant children == children_so_far()
     invariant @is_gone == (old @is_gone or has_vanished())
@@ -166,6 +186,14 @@ pub fn Projectile.act(
         or @next_instruction == 0 and @resumes_on <= now.frame and not @is_gone
     }
 
+    invariant if alone is not none {
+      identical(self, Projectile.act.given(old self, script, empty, old rng).after(passes).self)
+        and identical(rng, Projectile.act.given(old self, script, empty, old rng).after(passes).rng)
+        and children
+          == Projectile.act.given(old self, script, empty, old rng).after(passes).children
+    }
+
+    spec passes += 1
     instruction = code[@next_instruction]
     @next_instruction += 1
     child = @perform(instruction.action, script, now, edit rng) catch problem {
@@ -179,17 +207,6 @@ pub fn Projectile.act(
   children
 }
 
-// For claims, which can't edit: what `act` leaves and returns, or none if it fails.
-pub fn Projectile.after_acting(
-  take self,
-  script: Script,
-  now: Conditions,
-  take rng: Rng,
-) -> (Projectile, List<Projectile>, Rng)? {
-  children = @act(script, now, edit rng) catch _ { return none }
-  (self, children, rng)
-}
-
 // Returns the projectile that the action launched, if any.
 fn Projectile.perform(
   edit self,
@@ -198,6 +215,9 @@ fn Projectile.perform(
   now: Conditions,
   edit rng: Rng,
 ) -> Projectile? {
+  spec alone = (old self).after_performing(action, script, now.without_player(), old rng)
+  claim if alone is some(expected) { succeeds and identical((self, result, rng), expected) }
+
   match action {
     :wait(frames) => @resumes_on = now.frame + @frames_in(frames, now, edit rng)
     :turn(change) => {
@@ -271,4 +291,38 @@ fn advance(edit under_way: Ramp?) -> Int? {
   value = current.start + number.share(current.total, done, current.frames)
   under_way = if done < current.frames { Ramp { ..current, done } } else { none }
   value
+}
+
+// A claim can't make a call that edits, so these make one on copies, and return none if it fails.
+// Claims use them to say that a call which works with no player does the same with any player.
+
+pub fn Projectile.after_acting(
+  take self,
+  script: Script,
+  now: Conditions,
+  take rng: Rng,
+) -> (Projectile, List<Projectile>, Rng)? {
+  children = @act(script, now, edit rng) catch _ { return none }
+  (self, children, rng)
+}
+
+fn Projectile.after_performing(
+  take self,
+  action: Action,
+  script: Script,
+  now: Conditions,
+  take rng: Rng,
+) -> (Projectile, Projectile?, Rng)? {
+  child = @perform(action, script, now, edit rng) catch _ { return none }
+  (self, child, rng)
+}
+
+fn after_launching(
+  script: Script,
+  order: Launch,
+  launcher: Context,
+  take rng: Rng,
+) -> (Projectile?, Rng)? {
+  child = launch(script, order, launcher, edit rng) catch _ { return none }
+  (child, rng)
 }

@@ -66,11 +66,20 @@ pub fn replay(fight: Fight, route: Route, player: Player, watch: fn(World)) -> E
 
   claim if succeeds and result.mishap is none { result.world.frame == route.last_frame() }
 
+  // Until a fight aims, every route meets the same worlds as a run with no player, and no fault.
+  claim before judge(judged, _, _, _) {
+    if fight.unaimed_on(judged.frame) is some(alone) { identical(judged, alone) }
+  }
+
+  claim if fight.unaimed_on(route.last_frame()) is not none { succeeds }
+
+  proof passes_through(fight, 0, route.last_frame())
   var from = route.position_on(0), to = from, world = World.new(fight, to)
   loop {
     invariant from == route.position_on(max(world.frame - 1, 0))
       and to == route.position_on(world.frame)
     invariant world_on(world.frame, fight, route) returns expected and identical(world, expected)
+    invariant if fight.unaimed_on(world.frame) is some(alone) { identical(world, alone) }
 
     // The loop only gets this far if every earlier frame was judged safe.
     invariant every frame in 0..world.frame { is_safe_on(frame, fight, route, player) }
@@ -81,6 +90,17 @@ pub fn replay(fight: Fight, route: Route, player: Player, watch: fn(World)) -> E
     watch(world)
     from = to
     to = route.position_on(world.frame + 1)
+    proof passes_through(fight, world.frame, route.last_frame())
+    proof passes_through(fight, world.frame + 1, route.last_frame())
     world = world.next(fight, to)
   }
+}
+
+// A run with no player that gets to one frame has got through each earlier one.
+proof fn passes_through(fight: Fight, frame: Frames, last: Frames) {
+  claim if frame <= last and fight.unaimed_on(last) is not none {
+    fight.unaimed_on(frame) is not none
+  }
+
+  if frame < last { passes_through(fight, frame, last - 1) }
 }

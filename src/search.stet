@@ -38,13 +38,20 @@ type Search {
 }
 
 // The fight is run with no player, so it fails with a Fault if it aims. One that doesn't aim goes
-// the same way whatever the route.
+// the same way whatever the route, as `replay` claims.
 pub fn search(fight: Fight, goal: Goal) -> Finding {
+  claim if succeeds and result is :found(_) { fight.unaimed_on(goal.frames) is not none }
+  claim if succeeds and result is :trapped(frame) {
+    frame <= goal.frames and fight.unaimed_on(frame) is not none
+  }
+
   var world = World.new(fight, none)
   if Hazards.new(world.projectiles, goal.player.size).hits(goal.start) { return :trapped(0) }
 
   var state = Search.new(goal)
   while world.frame < goal.frames {
+    invariant fight.unaimed_on(world.frame) is some(expected) and identical(world, expected)
+
     world = world.next(fight, none)
     state.set_out()
     state.advance(Hazards.new(world.projectiles, goal.player.size))

@@ -25,6 +25,7 @@ pub type World {
 pub fn World.new(fight: Fight, player: Point?) -> World uses nothing {
   claim if succeeds { result.frame == 0 }
   claim if succeeds { result.projectiles is [only] and only.is_new_on(0) }
+  claim if World.new(fight, none) returns alone { succeeds and identical(result, alone) }
 
   origin = Context {
     variables: [],
@@ -70,6 +71,9 @@ pub fn World.next(take self, fight: Fight, player: Point?) -> World uses nothing
       and identical(result.rng, round.rng)
   }
 
+  // A frame that doesn't aim goes the same way wherever the player is.
+  claim if (old self).next(fight, none) returns alone { succeeds and identical(result, alone) }
+
   now = Conditions { frame: @frame + 1, difficulty: fight.difficulty, player }
   launched_before = @launched
   var rng = @rng, projectiles = take @projectiles, children = List<Projectile>()
@@ -77,6 +81,11 @@ pub fn World.next(take self, fight: Fight, player: Point?) -> World uses nothing
     invariant round_of((old @projectiles)[..at], fight.script, now, old @rng) is some(round)
       and identical(round, Round { actors: projectiles[..at], children, rng })
     invariant identical(projectiles[at..], (old @projectiles)[at..])
+    invariant if (old self).next(fight, none) returns _ {
+      projectiles == World.next.given(old self, fight, none).after(at).projectiles
+        and children == World.next.given(old self, fight, none).after(at).children
+        and identical(rng, World.next.given(old self, fight, none).after(at).rng)
+    }
 
     children.append(each.act(fight.script, now, edit rng))
   }
@@ -85,4 +94,16 @@ pub fn World.next(take self, fight: Fight, player: Point?) -> World uses nothing
   projectiles.retain(each => not each.is_gone)
   projectiles.append(children)
   World { frame: now.frame, projectiles, launched, rng }
+}
+
+// A frame of the fight when it's run with no player. It's none from the first fault or `aim` on.
+pub spec fn Fight.unaimed_on(self, frame: Frames) -> World? {
+  if frame == 0 and World.new(self, none) returns first { return first }
+  if frame > 0
+      and @unaimed_on(frame - 1) is some(before)
+      and before.next(self, none) returns after {
+    return after
+  }
+
+  none
 }
