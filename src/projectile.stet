@@ -3,7 +3,7 @@ import random { Rng }
 import ./expression { Context, Expression, Problem }
 import ./geometry { Heading, Point }
 import ./number { Frames, NonNegative, Number }
-import ./script { Action, Launch, Script }
+import ./script { Action, Change, Launch, Script }
 
 // What's the same for every projectile in a frame.
 pub data Conditions { frame: Frames, difficulty: Number, player: Point? }
@@ -156,7 +156,9 @@ pub fn Projectile.act(
     Projectile.perform(action: first.action) called
   }
 
-  // It moves once, and it's only gone if its script vanishes or that move passes the margin.
+  // It moves once, after its script, and is only gone if it vanishes or passes the margin.
+  claim if succeeds { Projectile.move.calls.size == 1 }
+  claim before Projectile.perform(_, _, _, _, _) { Projectile.move never called }
   claim if succeeds {
     match (old @position).moved(@heading, @speed) {
       some(position) => @position == position and @is_gone == (old @is_gone or has_vanished())
@@ -207,6 +209,29 @@ pub fn Projectile.act(
   children
 }
 
+// How much of a change has been made after some frames.
+spec fn gained(total: Int, elapsed: Int, frames: Int) -> Int {
+  if 0 <= elapsed < frames { total * elapsed / frames } else { total }
+}
+
+// What a speed or a heading will be after this many moves, unless the script changes it again.
+spec fn planned(current: Int, under_way: Ramp?, moves: Int) -> Int {
+  plan = under_way else return current
+  plan.start + gained(plan.total, plan.done + moves, plan.frames)
+}
+
+spec fn Projectile.speed_after(self, moves: Int) -> Int { planned(@speed, @accelerating, moves) }
+
+spec fn Projectile.heading_after(self, moves: Int) -> Int {
+  planned(@heading, @turning, moves).floor_mod(360_000)
+}
+
+// The amount that a turn or an acceleration asks for, and its whole frames.
+spec fn amount_and_frames(change: Change, context: Context, rng: Rng) -> (Int, Int) fails Problem {
+  (amount, after) = change.amount.outcome(context, rng)
+  (amount, change.frames.outcome(context, after).0 / 1000)
+}
+
 // Returns the projectile that the action launched, if any.
 fn Projectile.perform(
   edit self,
@@ -215,6 +240,28 @@ fn Projectile.perform(
   now: Conditions,
   edit rng: Rng,
 ) -> Projectile? {
+  // A change goes in equal steps, and then stays exactly on its target.
+  spec seen = (old self).context(now)
+  claim if succeeds and action is :accelerate(change) {
+    (amount, frames) = amount_and_frames(change, seen, old rng)
+    total = if change.is_target { amount - old @speed } else { amount }
+    every moves: Frames {
+      @speed_after(moves) == old @speed + gained(total, moves, frames)
+    }
+  }
+
+  claim if succeeds and action is :turn(change) {
+    (amount, frames) = amount_and_frames(change, seen, old rng)
+    short_way = 180_000 - (180_000 + old @heading - amount).floor_mod(360_000)
+    total = if change.is_target { short_way } else { amount }
+    every moves: Frames {
+      @heading_after(moves) == (old @heading + gained(total, moves, frames)).floor_mod(360_000)
+    }
+  }
+
+  claim action is :accelerate(_) or @speed == old @speed and @accelerating == old @accelerating
+  claim action is :turn(_) or @heading == old @heading and @turning == old @turning
+
   spec alone = (old self).after_performing(action, script, now.without_player(), old rng)
   claim if alone is some(expected) { succeeds and identical((self, result, rng), expected) }
 
@@ -271,6 +318,11 @@ fn Projectile.frames_in(self, frames: Expression, now: Conditions, edit rng: Rng
 }
 
 fn Projectile.move(edit self) {
+  // It takes the first step of each plan, and keeps the rest.
+  claim @speed == (old self).speed_after(1) and @heading == (old self).heading_after(1)
+  claim every moves: Frames { @speed_after(moves) == (old self).speed_after(moves + 1) }
+  claim every moves: Frames { @heading_after(moves) == (old self).heading_after(moves + 1) }
+
   if advance(edit @turning) is some(angle) { @heading = geometry.heading_of(angle) }
   if advance(edit @accelerating) is some(speed) { @speed = speed }
   match @position.moved(@heading, @speed) {
