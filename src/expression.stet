@@ -177,7 +177,27 @@ fn Binary.apply(self, a: Number, b: Number, difficulty: Number, edit rng: Rng) -
   }
 }
 
+// The answer to a sum, a difference, a product or a quotient, with no limit on its size.
+spec fn Operator.exact(self, a: Int, b: Int) -> Int? {
+  match self {
+    :add => a + b
+    :subtract => a - b
+    :multiply => a * b / 1000
+    :divide if b != 0 => a * 1000 / b
+    else => none
+  }
+}
+
 fn Operator.apply(self, a: Number, b: Number) -> Number {
+  // An answer that fits is given, and one that doesn't is never wrapped or clamped.
+  claim if @exact(a, b) is some(answer) {
+    if answer.abs() <= 1_000_000_000_000 {
+      succeeds and result == answer
+    } else {
+      fails :out_of_range
+    }
+  }
+
   match self {
     :either => truth(a != 0 or b != 0)
     :both => truth(a != 0 and b != 0)

@@ -45,6 +45,12 @@ test "the difficulty scales a pattern" with scenarios {
   expect result.stdout.starts_with("frame 1: {alive} alive")
 }
 
+test "a difficulty that scales a number out of range is a mistake" with scenarios {
+  script = "pattern main \{ turn scale({each(0, 999_999_999)}, 1000000000) }"
+  expect sparks("run fight --difficulty 2", script)
+    == refused("fight:1:16: on frame 1: a number is more than a billion from 0")
+}
+
 test "the seed and the player's position reach the script" with scenarios {
   script = `pattern main { turn random(0, 360) accelerate random(1, 2) wait 1 turn to aim }`
   result = sparks("run fight --frames 2 --seed 7 --player 121.217,0 --show positions", script)
