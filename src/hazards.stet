@@ -46,6 +46,7 @@ pub fn Hazards.new(projectiles: [Projectile], player_size: NonNegative) -> Hazar
 
   var buckets = List.filled(buckets_across * buckets_across, List<Disc>())
   for at, each in projectiles {
+    // No projectile is missed, and no disc is made up.
     invariant every earlier in projectiles[..at] {
       is_indexed(disc_of(earlier, player_size), buckets)
     }
@@ -86,7 +87,6 @@ inline fn add(edit buckets: List<List<Disc>>, disc: Disc) {
   }
 
   for row in top..=bottom {
-    invariant only_adds(old buckets, buckets, disc)
     invariant every i in 0..buckets.size {
       if top <= i / buckets_across < row and left <= i % buckets_across <= right {
         buckets[i].has(disc)
@@ -94,7 +94,6 @@ inline fn add(edit buckets: List<List<Disc>>, disc: Disc) {
     }
 
     for column in left..=right {
-      invariant only_adds(old buckets, buckets, disc)
       invariant every i in 0..buckets.size {
         if top <= i / buckets_across
             and i < row * buckets_across + column

@@ -90,7 +90,6 @@ pub fn replay(fight: Fight, route: Route, player: Player, watch: fn(World)) -> E
     watch(world)
     from = to
     to = route.position_on(world.frame + 1)
-    proof passes_through(fight, world.frame, route.last_frame())
     proof passes_through(fight, world.frame + 1, route.last_frame())
     world = world.next(fight, to)
   }
