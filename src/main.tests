@@ -40,7 +40,7 @@ test "run prints every Nth frame, the last frame and the totals" with scenarios 
 }
 
 test "the difficulty scales a pattern" with scenarios {
-  (difficulty, alive) = each(("0", 3), ("1", 7), ("1.25", 8))
+  (difficulty, alive) = each(("-0.25", 2), ("0", 3), ("1", 7), ("1.25", 8))
   result = sparks("run fight --frames 1 --difficulty {difficulty}", rings)
   expect result.stdout.starts_with("frame 1: {alive} alive")
 }
@@ -55,6 +55,13 @@ test "the seed and the player's position reach the script" with scenarios {
   script = `pattern main { turn random(0, 360) accelerate random(1, 2) wait 1 turn to aim }`
   result = sparks("run fight --frames 2 --seed 7 --player 121.217,0 --show positions", script)
   expect result.stdout.contains("main at 121.217,58.331 heading 0 ")
+}
+
+test "the boss's defaults can aim" with scenarios {
+  script = `pattern main(angle = aim) { turn to angle }`
+  command = each("run fight --frames 1 --player 0,60", "replay fight route")
+  result = sparks("{command} --show positions", script, "frame 0 at 0,60\nframe 1 at 0,62")
+  expect result.stdout.contains("main at 120,60 heading 270 ")
 }
 
 test "a mistake in the script is refused with its line" with scenarios {
@@ -117,6 +124,11 @@ test "dodge prints a route that replay accepts" with scenarios {
     """
   expect sparks("dodge fight --frames 20", blast) == CommandResult { stdout: route }
   expect sparks("replay fight route", blast, route).stdout.ends_with("survived to frame 20\n")
+}
+
+test "a route's heading has exactly the options that it was searched with" with scenarios {
+  options = "--difficulty -0.125 --seed -9 --speed 2.375 --size 0.625"
+  expect sparks("dodge fight --frames 20 {options}", blast).stdout.lines()[1] == "# {options}"
 }
 
 test "dodge says when there's no route" with scenarios {

@@ -55,6 +55,16 @@ test "a wait is rounded down to whole frames" {
   expect speeds("wait 2.9 accelerate 1 wait 0 wait 0.9 accelerate 1", 3) == "0 | 0 | 2"
 }
 
+test "a long wait ends on its frame" {
+  expect speeds("wait 70000 vanish", 70_001).ends_with("| 0 | ")
+}
+
+test "a child's script sees an age of 1 on the frame after its launch" {
+  fight =
+    fight_of(`pattern main { wait 2 launch dial vanish } pattern dial { turn to 10 * frame + age }`)
+  expect story(fight, 4, each => number.text(each.heading)) == "180 | 180 | 180 | 41"
+}
+
 test "a turn is spread evenly, and adds up exactly" {
   expect headings("turn 100 over 3", 4) == "213.333 | 246.666 | 280 | 280"
   expect headings("turn -720 over 3", 3) == "300 | 60 | 180"
