@@ -23,6 +23,8 @@
    pattern that aims.
 6. A mistake in a script is reported with its line, and a number that doesn't fit is never
    quietly wrapped or clamped.
+7. A fight that doesn't aim goes the same way wherever the player is.
+8. A projectile is in every frame from its launch until it vanishes or is over 60 pixels past an edge.
 
 ## Other rules
 

@@ -77,13 +77,27 @@ Numbers have three decimals, and are stored as whole thousandths. An expression 
 
 ## What's proved, and what's tested
 
-**Proved**
+**Proved.** These are about a compiled script, on the frames that finish. That a frame finishes
+unless the script has a mistake is only tested.
 
 - When `replay` reaches a verdict, the player survives exactly if, on every frame, they stay on the
   field, move no further than their speed, and touch no projectile. Otherwise it names the first bad
-  frame. That it reaches a verdict unless the script has a mistake is only tested.
-- A projectile never acts on the frame that launched it, and acts once on each later frame that it's
-  alive. What it does when it acts is only tested.
+  frame. The player's position between waypoints is only tested.
+- On the frame of its launch, a child has the position, heading, speed, size and parameters that the
+  launch worked out, and has run none of its script. It starts that on the next frame, and acts once
+  on each frame that it's alive. Which values it inherits is only tested.
+- The next frame has every survivor and then every new child, in order, and nothing else. A
+  projectile is only removed if it vanishes or moves over 60 pixels past an edge.
+- A launch works out its parameters, `x`, `y`, `heading`, `speed` and `size` in that order, and an
+  expression goes from left to right. Projectiles draw from one random sequence, oldest first.
+- A fight that runs with no player goes exactly the same way wherever the player is, so the replay
+  of any route meets the same projectiles. `dodge` only shows a route for a fight that runs that way.
+  That `aim` stops such a run is only tested.
+- A turn or an acceleration plans equal steps, to the thousandth, that end exactly on its target.
+  Each move takes the next step, and no other kind of statement disturbs it. Where a heading and a
+  speed then take the projectile is only tested.
+- `+ - * /` give the exact answer, rounded toward 0 to three decimals, or a mistake if it doesn't fit.
+- The search's index of a frame's projectiles reports a hit exactly where one touches the player.
 
 **Checked on every call.** Before `dodge` shows a route, it reads its own text back and replays it.
 It's proved that no route is shown unless it passes that replay, starts where the player does, and
@@ -91,8 +105,11 @@ lasts for all the frames that were asked for.
 
 **Only tested**
 
-- The search finds a route whenever its grid has one. It's compared with a model that tries every move.
-- Reading scripts and routes, the player's position between waypoints, the arithmetic, the motion,
-  the snapshots and the options.
-- A seed repeats exactly. The compiler does check that a frame uses no clock, file or outside
-  randomness.
+- The search finds a route whenever its grid has one, and moves as little as it can. It's compared
+  with a model that tries every move, on 3,500 short fights and one of 600 frames. That one and
+  1,000 of the others have the usual grid and speed, and small projectiles.
+- A seed repeats exactly from one version to the next. Tests pin the numbers of seven seeds, which
+  part of a script gets each draw, and two long runs. The compiler does check that a frame uses no
+  clock, file or outside randomness.
+- Reading scripts and routes, the lines of mistakes, `wait`, `if` and the loops, the other operators
+  and the functions, the snapshots and the options.
