@@ -89,7 +89,8 @@ unless the script has a mistake is only tested.
 - The next frame has every survivor and then every new child, in order, and nothing else. A
   projectile is only removed if it vanishes or moves over 60 pixels past an edge.
 - A launch works out its parameters, `x`, `y`, `heading`, `speed` and `size` in that order, and an
-  expression goes from left to right. Projectiles draw from one random sequence, oldest first.
+  expression goes from left to right. Projectiles act oldest first, and each gets the random
+  generator as the one before left it.
 - A fight that runs with no player goes exactly the same way wherever the player is, so the replay
   of any route meets the same projectiles. `dodge` only shows a route for a fight that runs that way.
   That `aim` stops such a run is only tested.
