@@ -131,6 +131,14 @@ test "a route's heading has exactly the options that it was searched with" with 
   expect sparks("dodge fight --frames 20 {options}", blast).stdout.lines()[1] == "# {options}"
 }
 
+// The player has to run at full speed for six frames, which each of these grids has the points for.
+test "dodge finds the usual grid's route on a finer grid too" with scenarios {
+  result = sparks("dodge fight --frames 20 --grid {each(1, 2, 3)}", blast)
+  expect result.exit_code == 0
+  expect sparks("replay fight route", blast, result.stdout).stdout
+    .ends_with("survived to frame 20\n")
+}
+
 test "dodge says when there's no route" with scenarios {
   (option, grid) = each(("--speed 1.5", 6), ("--size 4", 6), ("--player 121,211 --grid 4", 4))
   expect sparks("dodge fight {option}", blast) == CommandResult {
