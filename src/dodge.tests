@@ -184,3 +184,34 @@ test "the search matches the model for all 600 frames of a usual search" {
   tally.compare(fight, usual)
   expect tally.moved == 1
 }
+
+// Returns the last frame that `dodge` keeps the player alive on.
+fn last_survived(fight: Fight, goal: Goal) -> Int {
+  match dodge(fight, goal) {
+    :shown(_) => goal.frames
+    :trapped(frame) => frame - 1
+  }
+}
+
+// This uses no model, so it doesn't share the search's idea of a move.
+test "a grid keeps the player alive as long as any coarser grid whose points it has" {
+  set_time_limit(120s)
+  var escapes = 0
+  for seed in 0..300 {
+    var rng = random.new(seed)
+    fine = Goal {
+      ..usual,
+      player: Player { speed: rng.between(500, 9000), size: 1000 },
+      frames: rng.between(15, 30),
+      spacing: rng.between(1, 8),
+    }
+
+    coarse = Goal { ..fine, spacing: fine.spacing * rng.between(2, 8) }
+    fight = ambush(edit rng, fine.start)
+    expected = last_survived(fight, coarse)
+    expect last_survived(fight, fine) >= expected
+    if expected == fine.frames { escapes += 1 }
+  }
+
+  expect 50 < escapes < 250
+}
