@@ -19,8 +19,8 @@
 2. The same script, options and seed give exactly the same output, on any machine.
 3. A route that's shown never moves the player faster than their speed, or off the field.
 4. A route that's shown touches no projectile on any frame when it's replayed.
-5. The search says that there's no route only if there's none on its grid. It shows no route for a
-   pattern that aims.
+5. The search says that there's no route only if there's none on its grid, or on a multiple of it
+   (12, 18 and so on, for 6). It shows no route for a pattern that aims.
 6. A mistake in a script is reported with its line, and a number that doesn't fit is never
    quietly wrapped or clamped.
 7. A fight that doesn't aim goes the same way wherever the player is.
@@ -53,9 +53,9 @@ Hits and routes
 - The player and the projectiles are discs, and touching is a hit. The boss can hit, and so can a
   projectile on the frame of its launch, or from beyond the edge.
 - The grid passes through the player's start. The player waits on a point, or moves to one of its
-  eight neighbors in the fewest whole frames that their speed allows, so at most one point a frame.
-- The route that's shown spends the fewest frames moving, of those that end on a point of the grid.
-  If there are none, it ends in the middle of a move.
+  eight neighbors in the fewest whole frames that their speed allows. A route keeps to one grid.
+- The route that's shown is on the finest multiple of the grid that has one. It spends the fewest
+  frames moving, of those that end on a point. If there are none, it ends in the middle of a move.
 - The search stops at the first frame that no route survives, so it doesn't see a later mistake or aim.
 
 Snapshots

@@ -11,8 +11,9 @@ that the player could survive.
 
 - `run` prints every 60th frame, with the player as `@`. `--show counts` leaves out the picture, and
   `--show positions` lists each projectile exactly.
-- `dodge` searches a coarse grid, and prints a route or the first frame that no route survives. A
-  finer `--grid` may find a route that a coarse one misses. It refuses a pattern that aims.
+- `dodge` searches a coarse grid, and prints a route or the first frame that no route survives. It
+  refuses a pattern that aims. If its grid has no route, it tries each multiple of it, so `--grid 1`
+  finds a route whenever any grid does. Even then, a real player might survive where it finds none.
 - `replay` plays a route, and says whether the player survives. Give it the options in the route's
   heading. It also takes routes written by hand, and patterns that aim.
 
@@ -106,9 +107,9 @@ lasts for all the frames that were asked for.
 
 **Only tested**
 
-- The search finds a route whenever its grid has one, and moves as little as it can. It's compared
-  with a model that tries every move, on 3,500 short fights and one of 600 frames. That one and
-  1,000 of the others have the usual grid and speed, and small projectiles.
+- The search finds a route whenever its grid or a multiple has one, and moves as little as it can on
+  that grid. It's compared with a model that tries every move, on 3,500 short fights and one of 600
+  frames. That one and 1,000 of the others have the usual grid and speed, and small projectiles.
 - A seed repeats exactly from one version to the next. Tests pin the numbers of seven seeds, which
   part of a script gets each draw, and two long runs. The compiler does check that a frame uses no
   clock, file or outside randomness.

@@ -36,16 +36,29 @@ fn model_is_safe(world: World, x: Int, y: Int, size: Int) -> Bool {
 // on a point of the grid.
 data Prediction { last_alive: Int, least_moving: Int? }
 
-// Tries every move, from every point and frame that can be reached.
+// Tries the goal's grid and then each multiple of it, until one survives.
 fn predict(fight: Fight, goal: Goal) -> Prediction {
-  frames = goal.frames
   var worlds: List<World> = [World.new(fight, none)]
-  for frame in 0..frames { worlds.push(worlds[frame].next(fight, none)) }
+  for frame in 0..goal.frames { worlds.push(worlds[frame].next(fight, none)) }
   if not model_is_safe(worlds[0], goal.start.x, goal.start.y, goal.player.size) {
     return Prediction { last_alive: -1, least_moving: none }
   }
 
-  step = goal.spacing * 1000
+  var last_alive = 0
+  for spacing in goal.spacing..=240 {
+    if spacing % goal.spacing != 0 { continue }
+    prediction = predict_on_grid(worlds, goal, spacing * 1000)
+    if prediction.last_alive == goal.frames { return prediction }
+    last_alive = max(last_alive, prediction.last_alive)
+  }
+
+  Prediction { last_alive, least_moving: none }
+}
+
+// Tries every move, from every point and frame that can be reached.
+fn predict_on_grid(worlds: [World], goal: Goal, step: Int) -> Prediction {
+  frames = goal.frames
+  strides = List.filled_by(3, axes => model_stride(step, axes, goal.player.speed))
   var reached = List.filled(frames + 1, Map<(Int, Int), Int>()), last_alive = 0
   reached[0][(goal.start.x, goal.start.y)] = 0
   for frame in 0..frames {
@@ -56,7 +69,7 @@ fn predict(fight: Fight, goal: Goal) -> Prediction {
         if not (0 <= end.0 <= 240_000 and 0 <= end.1 <= 240_000) { continue }
 
         axes = dx.abs() + dy.abs()
-        stride = model_stride(step, axes, goal.player.speed)
+        stride = strides[axes]
         for i, offset in stride {
           now = frame + i + 1
           if now > frames { break }
@@ -197,7 +210,7 @@ fn last_survived(fight: Fight, goal: Goal) -> Int {
 test "a grid keeps the player alive as long as any coarser grid whose points it has" {
   set_time_limit(120s)
   var escapes = 0
-  for seed in 0..300 {
+  for seed in 0..500 {
     var rng = random.new(seed)
     fine = Goal {
       ..usual,
@@ -213,5 +226,5 @@ test "a grid keeps the player alive as long as any coarser grid whose points it 
     if expected == fine.frames { escapes += 1 }
   }
 
-  expect 50 < escapes < 250
+  expect 50 < escapes < 450  // Both endings have to be common.
 }

@@ -3,7 +3,13 @@ import ./geometry { Point }
 import ./number { Frames, NonNegative }
 
 // The distance between neighboring points, in whole pixels.
-pub type Spacing = Int where 1 <= it <= 240
+pub type Spacing = Int where 1 <= it <= widest
+const widest = 240
+
+// Returns the spacings of the grids that have every second point, every third and so on.
+pub fn coarser_spacings(spacing: Spacing) -> List<Spacing> {
+  List.filled_by(widest / spacing - 1, i => spacing * (i + 2))
+}
 
 pub table Move | dx: Int | dy: Int {
   wait         | 0       | 0

@@ -7,6 +7,10 @@ test "a grid passes through the start, and reaches as near each edge as it can" 
   expect grid.after(2, :down_left) == 4 and grid.before(4, :down_left) == 2
 }
 
+test "the coarser grids go up to the width of the field" {
+  expect coarser_spacings(60) == [120, 180, 240] and coarser_spacings(121).is_empty()
+}
+
 test "a diagonal move takes longer" {
   grid = Grid.new(Point { x: 0, y: 0 }, 6)
   expect grid.duration(:up, 2000) == 3 and grid.duration(:up_left, 2000) == 5

@@ -1,9 +1,9 @@
 // Searches a grid for a route that survives a fight.
 //
-// It runs the fight once, and tracks every place where a player who's still alive could be: either
+// It runs the fight, and tracks every place where a player who's still alive could be: either
 // standing on a point of the grid, or part of the way through a move to the next one.
 import ./geometry { Point }
-import ./grid { Grid, Move, Spacing }
+import ./grid { Grid, Move, Spacing, coarser_spacings }
 import ./hazards { Hazards }
 import ./number { Frames }
 import ./replay { Player }
@@ -45,24 +45,47 @@ pub fn search(fight: Fight, goal: Goal) -> Finding {
     frame <= goal.frames and fight.unaimed_on(frame) is not none
   }
 
+  finding = search_grids(fight, goal, [goal.spacing])
+  :trapped(frame) = finding else return finding
+
+  // A move takes whole frames, so short moves can waste much of the player's speed. Longer ones,
+  // to every second point, every third and so on, may escape where those can't.
+  match search_grids(fight, goal, coarser_spacings(goal.spacing)) {
+    :found(path) => :found(path)
+    :trapped(other) => :trapped(max(frame, other))
+  }
+}
+
+// Searches each grid by itself, in one run of the fight. The route is on the first that has one.
+fn search_grids(fight: Fight, goal: Goal, spacings: [Spacing]) -> Finding {
+  claim if succeeds and result is :found(_) { fight.unaimed_on(goal.frames) is not none }
+  claim if succeeds and result is :trapped(frame) {
+    frame <= goal.frames and fight.unaimed_on(frame) is not none
+  }
+
   var world = World.new(fight, none)
   if Hazards.new(world.projectiles, goal.player.size).hits(goal.start) { return :trapped(0) }
 
-  var state = Search.new(goal)
-  while world.frame < goal.frames {
+  var searches = spacings.map(spacing => Search.new(goal, spacing))
+  while world.frame < goal.frames and not searches.is_empty() {
     invariant fight.unaimed_on(world.frame) is some(expected) and identical(world, expected)
 
     world = world.next(fight, none)
-    state.set_out()
-    state.advance(Hazards.new(world.projectiles, goal.player.size))
-    if state.is_trapped() { return :trapped(world.frame) }
+    hazards = Hazards.new(world.projectiles, goal.player.size)
+    for edit each in searches {
+      each.set_out()
+      each.advance(hazards)
+    }
+
+    searches.retain(each => not each.is_trapped())
   }
 
-  :found(state.best_route())
+  survivor = searches.first() else return :trapped(world.frame)
+  :found(survivor.best_route())
 }
 
-fn Search.new(goal: Goal) -> Search {
-  grid = Grid.new(goal.start, goal.spacing)
+fn Search.new(goal: Goal, spacing: Spacing) -> Search {
+  grid = Grid.new(goal.start, spacing)
   var standing = List<Arrival?>.filled(grid.points.size, none)
   standing[grid.start] = Arrival { effort: Effort { moving: 0, changes: 0 }, by: :wait }
   Search { grid, player: goal.player, standing }

@@ -24,7 +24,12 @@ test "a player who's safe stays still" {
 test "a player escapes a blast only if they're fast enough" {
   blast = "wait 5 launch spark(x: 121, y: 211, size: 11)"
   expect finding(blast, 20) == "0: 120,210; 6: 120,198; 20: 120,198"
-  expect finding(blast, 20, speed: each(0, 1999)) == "trapped on 6"
+
+  // Straight away from its center, the player has just over 10.585 pixels to go in six frames.
+  expect finding(blast, 20, speed: each(0, 1764)) == "trapped on 6"
+
+  // This player is too slow from one point to the next, but not to every second point.
+  expect finding(blast, 20, speed: 1999) == "0: 120,210; 9: 108,198; 20: 108,198"
 }
 
 test "a route may end in the middle of a move" {
