@@ -34,6 +34,10 @@ test "a glyph is one visible character" {
   expect mistake_in("pattern main looks {glyph} \{}").starts_with("1:20: expected one visible")
 }
 
+test "a glyph may be a quotation mark" {
+  expect compile(`pattern main looks """ {}`).patterns[0].glyph == '"'
+}
+
 test "mistakes in launches" {
   expect mistake_in_main("launch kid") == "2:8: there's no pattern `kid`"
   expect mistake_in_main("launch child") == "2:8: `child` needs a value for `depth`"
