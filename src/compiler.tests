@@ -38,6 +38,16 @@ test "a glyph may be a quotation mark" {
   expect compile(`pattern main looks """ {}`).patterns[0].glyph == '"'
 }
 
+test "every visible ASCII character but @ is a glyph, and no other byte is" {
+  byte = u8(each(0..128))
+  source = "pattern main looks \"{Char(byte)}\" \{}"
+  if 33 <= byte <= 126 and byte != '@' {
+    expect compile(source).patterns[0].glyph == byte
+  } else {
+    expect mistake_in(source).starts_with("1:20: expected one visible")
+  }
+}
+
 test "mistakes in launches" {
   expect mistake_in_main("launch kid") == "2:8: there's no pattern `kid`"
   expect mistake_in_main("launch child") == "2:8: `child` needs a value for `depth`"
