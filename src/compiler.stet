@@ -61,8 +61,8 @@ fn read_definition(edit input: Scanner, edit sites: List<LaunchSite>) -> Definit
 
 fn read_glyph(edit input: Scanner) -> Ascii {
   at = syntax.token_start(edit input)
-  if input.eat("\"") and input.eat_until('"').bytes is [glyph] and input.eat("\"") {
-    if glyph is '!'..='~' and glyph != '@' { return glyph }
+  if input.eat("\"") and input.next() is some(glyph) and input.eat("\"") {
+    if glyph is '!'..='~' and glyph != '@' { return Ascii(Int(glyph)) }
   }
 
   fail input.error_at(
