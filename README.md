@@ -26,7 +26,7 @@ in a straight line, from each to the next.
 ## The language
 
     # The boss throws shells, and each bursts into a ring.
-    pattern main(arms = scale(6, 12)) looks "B" {
+    pattern main(arms = floor(scale(6, 12))) looks "B" {
       forever {
         launch shell(speed: 1.5)
         turn 137.5

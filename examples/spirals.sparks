@@ -1,6 +1,6 @@
 # A spiral whose sparks burst into smaller spirals, which burst again.
 
-pattern main(arms = scale(4, 6)) looks "B" {
+pattern main(arms = floor(scale(4, 6))) looks "B" {
   forever {
     launch shell(depth: 2, speed: 1.2, size: 4)
     turn 137.5
