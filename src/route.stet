@@ -15,7 +15,12 @@ pub fn Route.starting_at(position: Point) -> Route {
   Route { waypoints: [Waypoint { frame: 0, position }] }
 }
 
-pub fn Route.last_frame(self) -> Frames { @waypoints[@waypoints.size - 1].frame }
+pub fn Route.last_frame(self) -> Frames {
+  claim every waypoint in @waypoints { waypoint.frame <= result }
+  claim any waypoint in @waypoints { waypoint.frame == result }
+
+  @waypoints[@waypoints.size - 1].frame
+}
 
 pub fn Route.add(edit self, waypoint: Waypoint) {
   require waypoint.frame > @last_frame()
@@ -25,6 +30,9 @@ pub fn Route.add(edit self, waypoint: Waypoint) {
 
 pub fn Route.position_on(self, frame: Frames) -> Point {
   require frame <= @last_frame()
+  claim every waypoint in @waypoints {
+    if waypoint.frame == frame { result == waypoint.position }
+  }
 
   next = @waypoints.partition_point(waypoint => waypoint.frame < frame)
   to = @waypoints[next]
