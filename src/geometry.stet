@@ -34,6 +34,11 @@ pub fn Point.is_within(self, distance: Int, other: Point) -> Bool {
 
 // Returns none if the move ends beyond the margin.
 pub fn Point.moved(self, heading: Heading, distance: Number) -> Point? {
+  spec x = @x + times_sine(distance, heading)
+  spec y = @y - times_cosine(distance, heading)
+  claim (result is not none) == (-60_000 <= x <= 300_000 and -60_000 <= y <= 300_000)
+  claim if result is some(to) { to.x == x and to.y == y }
+
   point_at(@x + times_sine(distance, heading), @y - times_cosine(distance, heading))
 }
 
