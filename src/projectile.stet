@@ -262,6 +262,15 @@ fn Projectile.perform(
   claim action is :accelerate(_) or @speed == old @speed and @accelerating == old @accelerating
   claim action is :turn(_) or @heading == old @heading and @turning == old @turning
 
+  // A launch statement makes its own launch, from what this projectile sees, and no other does.
+  claim if succeeds {
+    match action {
+      :launch(index) => after_launching(script, script.launches[index], seen, old rng) is some(made)
+        and identical((result, rng), made)
+      else => result is none
+    }
+  }
+
   spec alone = (old self).after_performing(action, script, now.without_player(), old rng)
   claim if alone is some(expected) { succeeds and identical((self, result, rng), expected) }
 
