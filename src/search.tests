@@ -64,3 +64,26 @@ test "a pattern is refused once it aims" {
     ..,
   }
 }
+
+// A fight only takes the player to a few points, so this checks that none of the rest is barred.
+test "on an empty field, the search reaches every point, and makes every move from it" {
+  start = Point { x: 120_000, y: 210_000 }
+  goal = Goal { player: Player { speed: 2000, size: 1000 }, start, frames: 160, spacing: 6 }
+  var state = Search.new(goal, goal.spacing)
+  for _ in 0..goal.frames {
+    state.set_out()
+    state.advance(Hazards.new([], goal.player.size))
+  }
+
+  // There are 41 points each way. A straight move takes 3 frames, and a diagonal one 5.
+  expect state.standing.size == 41 * 41
+  for cell, arrival in state.standing {
+    (across, down) = ((cell % 41 - 20).abs(), (cell / 41 - 35).abs())
+    expect arrival?.effort.moving == 5 * min(across, down) + 3 * (across - down).abs()
+  }
+
+  expect state.waves.size == 4 * (3 - 1) + 4 * (5 - 1)
+  for wave in state.waves {
+    expect wave.travelers.size == (41 - wave.move.dx.abs()) * (41 - wave.move.dy.abs())
+  }
+}
