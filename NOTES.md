@@ -6,8 +6,17 @@
   can use `difficulty` or `scale(easy, hard)`, so the designer says what gets harder, and by how
   much. Scaling every wait, turn and speed alike would only change the tempo.
 - **Can a fast projectile pass through the player between two frames?** We decided that it can.
-  Hits are tested once a frame, after everything has moved. If the studio's game tests the whole
-  path, a route past projectiles that cross the player in one frame might fail there.
+  Hits are tested once a frame, after everything has moved. So `dodge` steps through a solid wall of
+  ordinary sparks that falls at speed 5. If the studio's game tests the whole path, that route fails
+  there, and the search and the replay should test it too.
+- **Should a projectile far beyond the edge be dropped?** We drop it, with no message, once its
+  center is over 60 pixels out. So rain launched at `y: -80` never falls, a disc with a `size` over
+  60 goes while it still covers some of the field, and `dodge` shows a route that ignores them. We
+  could measure from the disc's rim, and make such a launch a mistake.
+- **Should `replay` take its options from a route's heading?** It doesn't, so one route can be tried
+  against other seeds. But if you forget `--seed 7`, it judges another fight, and doesn't say so.
+- **Is eight-way movement enough for the search?** We decided that it is. A player who moves at other
+  angles, or turns between points, can survive some fights for which even `--grid 1` finds no route.
 - **Should the population have a cap?** The spec gives none, so there's none. A pattern that splits
   without end runs until it's interrupted or memory runs out.
 - **Which patterns "aim at the player"?** We decided on those that read `aim` in the frames that are
@@ -24,7 +33,8 @@
 6. A mistake in a script is reported with its line, and a number that doesn't fit is never
    quietly wrapped or clamped.
 7. A fight that doesn't aim goes the same way wherever the player is.
-8. A projectile is in every frame from its launch until it vanishes or is over 60 pixels past an edge.
+8. A projectile is in every frame from its launch until it vanishes, or its center is over 60 pixels
+   past an edge.
 
 ## Other rules
 
@@ -45,13 +55,18 @@ Scripts
 - A launch's values, and a parameter's default, are worked out by the launcher. A default can't use
   variables. The child gets copies.
 - A launch more than 60 pixels past an edge makes no projectile and isn't counted, but still draws.
-- A variable lasts to the end of its block, and can't reuse a name that's in scope or built in.
+- A variable lasts to the end of its block. It can't reuse a name that's in scope, or that of a
+  built-in value such as `speed`, but it can share a function's.
+- A mistake that's met on some frame is reported where its statement starts. One in a parameter's
+  default is reported at the launch that used it.
 - `looks` takes one visible ASCII character other than `@`, and is `*` if it's left out.
 - To protect the stack, nesting beyond about 200 blocks or 160 parentheses is refused.
 
 Hits and routes
 - The player and the projectiles are discs, and touching is a hit. The boss can hit, and so can a
   projectile on the frame of its launch, or from beyond the edge.
+- Between waypoints, a position rounds toward the earlier one, to the thousandth. So a slanting move
+  that's written by hand at exactly the player's speed may be too fast on some frame.
 - The grid passes through the player's start. The player waits on a point, or moves to one of its
   eight neighbors in the fewest whole frames that their speed allows. A route keeps to one grid.
 - The route that's shown is on the finest multiple of the grid that has one. It spends the fewest

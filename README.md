@@ -50,7 +50,9 @@ up, and speeds are in pixels a frame. The boss is a projectile that runs `main`.
 at rest and facing down, with a `size` (a radius) of 2.
 
 On each frame, a projectile runs its script until it waits, and then moves. A new one first does so
-on the frame after its launch. When its script ends it flies on, until it's 60 pixels past an edge.
+on the frame after its launch. When its script ends it flies on. It's removed once its center is over
+60 pixels past an edge, and a launch out there makes nothing. Hits are tested once a frame, so a fast
+projectile can pass through the player.
 
 | Statement | What it does |
 |-|-|
@@ -83,10 +85,10 @@ unless the script has a mistake is only tested.
 
 - When `replay` reaches a verdict, the player survives exactly if, on every frame, they stay on the
   field, move no further than their speed, and touch no projectile. Otherwise it names the first bad
-  frame. The player's position between waypoints is only tested.
-- On the frame of its launch, a child has the position, heading, speed, size and parameters that the
-  launch worked out, and has run none of its script. It starts that on the next frame, and acts once
-  on each frame that it's alive. Which values it inherits is only tested.
+  frame. The player is at each waypoint on its frame, but where they are in between is only tested.
+- On the frame of its launch, a child has the position, heading, speed, size and parameters that its
+  `launch` worked out, and has run none of its script. It starts that on the next frame, and acts
+  once on each frame that it's alive. Which values it inherits is only tested.
 - The next frame has every survivor and then every new child, in order, and nothing else. A
   projectile is only removed if it vanishes or moves over 60 pixels past an edge.
 - A launch works out its parameters, `x`, `y`, `heading`, `speed` and `size` in that order, and an
@@ -96,8 +98,8 @@ unless the script has a mistake is only tested.
   of any route meets the same projectiles. `dodge` only shows a route for a fight that runs that way.
   That `aim` stops such a run is only tested.
 - A turn or an acceleration plans equal steps, to the thousandth, that end exactly on its target.
-  Each move takes the next step, and no other kind of statement disturbs it. Where a heading and a
-  speed then take the projectile is only tested.
+  Each move takes the next step, and no other kind of statement disturbs it. The sines and cosines
+  that turn a heading and a speed into a move are only tested.
 - `+ - * /` give the exact answer, rounded toward 0 to three decimals, or a mistake if it doesn't fit.
 - The search's index of a frame's projectiles reports a hit exactly where one touches the player.
 
