@@ -160,3 +160,17 @@ test "dodge refuses an option that's out of range" with scenarios {
   result = sparks("dodge fight {option}", blast)
   expect result.exit_code == 2 and result.stdout == "" and result.stderr.contains(option.cut(' ').0)
 }
+
+test "a large disc stays until its center is more than its size past an edge" with scenarios {
+  script = `pattern main { launch disc(y: -90, heading: 0, speed: 5, size: 100) } pattern disc {}`
+  expected = """
+    frame 1: 2 alive (main 1, disc 1)
+    frame 2: 2 alive (main 1, disc 1)
+    frame 3: 2 alive (main 1, disc 1)
+    frame 4: 1 alive (main 1)
+    2 launched in all, and at most 2 alive, on frame 1
+
+    """
+  expect sparks("run fight --frames 4 --every 1 --show counts", script)
+    == CommandResult { stdout: expected }
+}
