@@ -76,12 +76,18 @@ spec fn request(order: Launch, launcher: Context, rng: Rng) -> Request fails Pro
   Request { arguments, x, y, heading, speed, size, rng: after_size }
 }
 
+// Whether a center is at most 60 pixels past every edge, or at most its size if that's more.
+spec fn is_inside_margin(x: Int, y: Int, size: Int) -> Bool {
+  past_edge = max(max(-x, x - 240_000), max(-y, y - 240_000))
+  past_edge <= 60_000 or past_edge <= size
+}
+
 // Returns none if the projectile would start beyond the field's margin.
 pub fn launch(script: Script, order: Launch, launcher: Context, edit rng: Rng) -> Projectile? {
   spec asked = request(order, launcher, old rng)
   claim if succeeds { identical(rng, asked.rng) }
   claim if succeeds {
-    (result is not none) == (-60_000 <= asked.x <= 300_000 and -60_000 <= asked.y <= 300_000)
+    (result is not none) == is_inside_margin(asked.x, asked.y, asked.size)
   }
 
   claim if succeeds and result is some(child) { child.is_new_on(launcher.frame) }
@@ -164,6 +170,12 @@ pub fn Projectile.act(
       some(position) => @position == position and @is_gone == (old @is_gone or has_vanished())
       none => @is_gone
     }
+  }
+
+  claim if succeeds and not old @is_gone and not has_vanished() {
+    x = old @position.x + geometry.times_sine(@speed, @heading)
+    y = old @position.y - geometry.times_cosine(@speed, @heading)
+    @is_gone == not is_inside_margin(x, y, @size)
   }
 
   // It returns every child, just as `launch` made it.
