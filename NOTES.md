@@ -9,10 +9,8 @@
   Hits are tested once a frame, after everything has moved. So `dodge` steps through a solid wall of
   ordinary sparks that falls at speed 5. If the studio's game tests the whole path, that route fails
   there, and the search and the replay should test it too.
-- **Should a projectile far beyond the edge be dropped?** We drop it, with no message, once its
-  center is over 60 pixels out. So rain launched at `y: -80` never falls, a disc with a `size` over
-  60 goes while it still covers some of the field, and `dodge` shows a route that ignores them. We
-  could measure from the disc's rim, and make such a launch a mistake.
+- **Should a launch far beyond the edge be reported?** It makes nothing, with no message. So rain
+  launched at `y: -80` never falls, and `dodge` shows a route that ignores it.
 - **Should `replay` take its options from a route's heading?** It doesn't, so one route can be tried
   against other seeds. But if you forget `--seed 7`, it judges another fight, and doesn't say so.
 - **Is eight-way movement enough for the search?** We decided that it is. A player who moves at other
@@ -33,8 +31,8 @@
 6. A mistake in a script is reported with its line, and a number that doesn't fit is never
    quietly wrapped or clamped.
 7. A fight that doesn't aim goes the same way wherever the player is.
-8. A projectile is in every frame from its launch until it vanishes, or its center is over 60 pixels
-   past an edge.
+8. A projectile is in every frame from its launch until it vanishes, or its center is past an edge by
+   over 60 pixels and over its size.
 
 ## Other rules
 
@@ -54,7 +52,9 @@ Scripts
 - `aim` is down if the player is exactly on the projectile. In a replay, the player moves first.
 - A launch's values, and a parameter's default, are worked out by the launcher. A default can't use
   variables. The child gets copies.
-- A launch more than 60 pixels past an edge makes no projectile and isn't counted, but still draws.
+- A launch beyond its projectile's margin makes nothing and isn't counted, but still draws.
+- A huge projectile can get over a billion pixels from 0. Reading or inheriting that `x` or `y` is a
+  mistake, since it isn't a number.
 - A variable lasts to the end of its block. It can't reuse a name that's in scope, or that of a
   built-in value such as `speed`, but it can share a function's.
 - A mistake that's met on some frame is reported where its statement starts. One in a parameter's

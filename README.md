@@ -51,8 +51,8 @@ at rest and facing down, with a `size` (a radius) of 2.
 
 On each frame, a projectile runs its script until it waits, and then moves. A new one first does so
 on the frame after its launch. When its script ends it flies on. It's removed once its center is over
-60 pixels past an edge, and a launch out there makes nothing. Hits are tested once a frame, so a fast
-projectile can pass through the player.
+60 pixels past an edge, or over its size if that's more, and a launch out there makes nothing. Hits
+are tested once a frame, so a fast projectile can pass through the player.
 
 | Statement | What it does |
 |-|-|
@@ -90,7 +90,8 @@ unless the script has a mistake is only tested.
   `launch` worked out, and has run none of its script. It starts that on the next frame, and acts
   once on each frame that it's alive. Which values it inherits is only tested.
 - The next frame has every survivor and then every new child, in order, and nothing else. A
-  projectile is only removed if it vanishes or moves over 60 pixels past an edge.
+  projectile is only removed if it vanishes or moves over 60 pixels, and over its size, past an
+  edge. So none is dropped while it covers any of the field.
 - A launch works out its parameters, `x`, `y`, `heading`, `speed` and `size` in that order, and an
   expression goes from left to right. Projectiles act oldest first, and each gets the random
   generator as the one before left it.

@@ -140,8 +140,8 @@ fn Context.read(self, reading: Reading) -> Number {
     :difficulty => @difficulty
     :frame => @frame * number.one
     :age => @age * number.one
-    :x => @position.x
-    :y => @position.y
+    :x => in_range(@position.x)
+    :y => in_range(@position.y)
     :heading => @heading
     :speed => @speed
     :size => @size

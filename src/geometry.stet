@@ -1,6 +1,6 @@
 // Points and angles, in whole-number arithmetic. Lengths are in thousandths of a pixel, with x
 // growing to the right and y downward. Angles are in thousandths of a degree, clockwise from up.
-import ./number { Frames, Number }
+import ./number { Frames, NonNegative, Number }
 
 // The player stays on a square field, from 0 to this size.
 pub const field_size = 240 * number.one
@@ -8,38 +8,47 @@ pub const field_size = 240 * number.one
 // A projectile can stray this far beyond the field and still curve back.
 const margin = 60 * number.one
 
+// The largest projectile can be a billion pixels out, and then move a billion more.
+const furthest = 3 * number.largest_whole * number.one
+
 const quarter_turn = 90 * number.one
 pub const half_turn = 2 * quarter_turn
 const full_turn = 4 * quarter_turn
 
 pub type Heading = Int where 0 <= it < full_turn
-pub type Coordinate = Int where -margin <= it <= field_size + margin
+pub type Coordinate = Int where -furthest <= it <= furthest
 pub data Point { x: Coordinate, y: Coordinate }
 
-// Returns none if the point is beyond the margin.
-pub fn point_at(x: Int, y: Int) -> Point? {
-  Point { x: try Coordinate.of(x), y: try Coordinate.of(y) }
+pub fn Point.is_on_field(self) -> Bool { 0 <= @x <= field_size and 0 <= @y <= field_size }
+
+// Returns whether a projectile of this size can be here.
+pub fn Point.is_in_play(self, size: NonNegative) -> Bool {
+  @is_near_field(margin) or @is_near_field(size)
 }
 
-pub fn Point.is_on_field(self) -> Bool { 0 <= @x <= field_size and 0 <= @y <= field_size }
+fn Point.is_near_field(self, limit: NonNegative) -> Bool {
+  -limit <= @x <= field_size + limit and -limit <= @y <= field_size + limit
+}
+
+// A projectile that covers any of the field is never out of play.
+pub proof fn stays_while_it_covers(center: Point, size: NonNegative, spot: Point) {
+  claim if spot.is_on_field() and center.is_within(size, spot) { center.is_in_play(size) }
+}
 
 // Returns whether the other point is no more than `distance` away.
 pub fn Point.is_within(self, distance: Int, other: Point) -> Bool {
   require distance >= 0
 
-  dx = other.x - @x
-  dy = other.y - @y
+  dx = i128(other.x - @x)
+  dy = i128(other.y - @y)
   dx * dx + dy * dy <= i128(distance) * distance
 }
 
-// Returns none if the move ends beyond the margin.
-pub fn Point.moved(self, heading: Heading, distance: Number) -> Point? {
-  spec x = @x + times_sine(distance, heading)
-  spec y = @y - times_cosine(distance, heading)
-  claim (result is not none) == (-60_000 <= x <= 300_000 and -60_000 <= y <= 300_000)
-  claim if result is some(to) { to.x == x and to.y == y }
+pub fn Point.moved(self, heading: Heading, distance: Number) -> Point {
+  claim result.x == @x + times_sine(distance, heading)
+  claim result.y == @y - times_cosine(distance, heading)
 
-  point_at(@x + times_sine(distance, heading), @y - times_cosine(distance, heading))
+  Point { x: @x + times_sine(distance, heading), y: @y - times_cosine(distance, heading) }
 }
 
 // Returns the point that's reached after `done` of `steps` equal steps toward the target.
@@ -57,7 +66,7 @@ pub fn Point.heading_to(self, target: Point) -> Heading {
   right = target.x - @x
   down = target.y - @y
   from_vertical = quarter_turn.partition_point(angle => {
-    sine(angle) * down.abs() < sine(quarter_turn - angle) * right.abs()
+    i128(sine(angle)) * down.abs() < i128(sine(quarter_turn - angle)) * right.abs()
   })
 
   from_up = if down < 0 { from_vertical } else { half_turn - from_vertical }
@@ -69,10 +78,11 @@ pub Point is Shown, FromText {
 
   fn text(self) -> Text { "{number.text(@x)},{number.text(@y)}" }
 
-  // Reads a point such as 120,210.5.
+  // Reads a point such as 120,210.5, which has to be within the margin.
   fn read(text: Str) -> Point? {
     (x, y) = text.cut(',')
-    point_at(try number.parse(x), try number.parse(try y))
+    point = Point { x: try number.parse(x), y: try number.parse(try y) }
+    if point.is_in_play(0) { point } else { none }
   }
 }
 

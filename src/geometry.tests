@@ -1,3 +1,5 @@
+import ./helpers { Nearby }
+
 const center = Point { x: 120_000, y: 120_000 }
 
 test "0 is up, and headings go clockwise" {
@@ -9,8 +11,9 @@ test "0 is up, and headings go clockwise" {
 
 test "a move may end on the margin, but not beyond it" {
   heading = each(0, 90_000, 180_000, 270_000)
-  expect center.moved(heading, 180_000) is not none
-  expect center.moved(heading, each(180_001, 1_000_000_000_000)) is none
+  (size, to_margin) = each((0, 180_000), (60_000, 180_000), (60_001, 180_001), (200_000, 320_000))
+  expect center.moved(heading, to_margin).is_in_play(size)
+  expect not center.moved(heading, each(to_margin + 1, 1_000_000_000_000)).is_in_play(size)
 }
 
 test "every sine agrees with floating point to six places" {
@@ -25,7 +28,15 @@ test "mirrored headings move by mirrored amounts" (length: Number, angle: Headin
   expect times_cosine(length, -angle) == times_cosine(length, angle)
 }
 
-test "the heading to a target is right to a thousandth of a degree" (from: Point, to: Point) {
+test "the heading to a target is right to a thousandth of a degree" (from: Nearby, to: Nearby) {
+  check_heading(from.point(), to.point())
+}
+
+test "the heading to a target is as right from far away" (from: Point, to: Point) {
+  check_heading(from, to)
+}
+
+fn check_heading(from: Point, to: Point) {
   if from == to {
     expect from.heading_to(to) == 180_000
     return
@@ -38,7 +49,7 @@ test "the heading to a target is right to a thousandth of a degree" (from: Point
 
 test "the heading along an axis or a diagonal is exact" {
   heading = each(0..8) * 45_000
-  target = center.moved(heading, 50_000) else panic("it's on the field")
+  target = center.moved(heading, 50_000)
   expect center.heading_to(target) == heading
 }
 
@@ -47,8 +58,8 @@ test "a distance includes its limit" {
   expect center.is_within(5000, corner) and not center.is_within(4999, corner)
 }
 
-test "a point reads back as it was written" (point: Point) {
-  expect Point.read(point.text()) == point
+test "a point reads back as it was written" (nearby: Nearby) {
+  expect Point.read(nearby.point().text()) == nearby.point()
 }
 
 expect Point.read(each("", "1", "1,", "1,2,3", "1,301")) is none

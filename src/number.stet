@@ -28,7 +28,7 @@ pub fn parse(text: Str) -> Number? {
 }
 
 // Writes a number with no trailing zeros.
-pub fn text(value: Number) -> Text {
+pub fn text(value: Int) -> Text {
   sign = if value < 0 { "-" } else { "" }
   var decimals = (value.abs() % one).zero_pad(3)
   while decimals.ends_with("0") { _ = decimals.pop() }

@@ -128,7 +128,9 @@ pub fn launch(script: Script, order: Launch, launcher: Context, edit rng: Rng) -
   heading = geometry.heading_of(order.heading.evaluate(launcher, edit rng))
   speed = order.speed.evaluate(launcher, edit rng)
   size = NonNegative.of(order.size.evaluate(launcher, edit rng)) else fail Problem.negative_size
-  position = try geometry.point_at(x, y)
+  position = Point { x, y }
+  if not position.is_in_play(size) { return none }
+
   Projectile {
     pattern: order.pattern,
     launched_on: launcher.frame,
@@ -165,17 +167,10 @@ pub fn Projectile.act(
   // It moves once, after its script, and is only gone if it vanishes or passes the margin.
   claim if succeeds { Projectile.move.calls.size == 1 }
   claim before Projectile.perform(_, _, _, _, _) { Projectile.move never called }
+  claim if succeeds { @position == (old @position).moved(@heading, @speed) }
   claim if succeeds {
-    match (old @position).moved(@heading, @speed) {
-      some(position) => @position == position and @is_gone == (old @is_gone or has_vanished())
-      none => @is_gone
-    }
-  }
-
-  claim if succeeds and not old @is_gone and not has_vanished() {
-    x = old @position.x + geometry.times_sine(@speed, @heading)
-    y = old @position.y - geometry.times_cosine(@speed, @heading)
-    @is_gone == not is_inside_margin(x, y, @size)
+    @is_gone
+      == (old @is_gone or has_vanished() or not is_inside_margin(@position.x, @position.y, @size))
   }
 
   // It returns every child, just as `launch` made it.
@@ -346,10 +341,8 @@ fn Projectile.move(edit self) {
 
   if advance(edit @turning) is some(angle) { @heading = geometry.heading_of(angle) }
   if advance(edit @accelerating) is some(speed) { @speed = speed }
-  match @position.moved(@heading, @speed) {
-    some(position) => @position = position
-    none => @is_gone = true
-  }
+  @position = @position.moved(@heading, @speed)
+  if not @position.is_in_play(@size) { @is_gone = true }
 }
 
 // Returns none for a change that takes no time.

@@ -58,8 +58,8 @@ test "headings, speeds and positions match the model on every frame" (seed: Int)
   for (angle, pace) in expected {
     destination = world.projectiles[0].position.moved(angle, pace)
     world = world.next(fight, none)
-    expect world.projectiles.first()?.position == destination
+    expect world.projectiles.is_empty() == not destination.is_in_play(2000)
     boss = world.projectiles.first() else return
-    expect boss.heading == angle and boss.speed == pace
+    expect boss.position == destination and boss.heading == angle and boss.speed == pace
   }
 }

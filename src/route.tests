@@ -1,3 +1,5 @@
+import ./helpers { Nearby }
+
 const written = """
   frame 0 at 120,210
   frame 1 at 120,210      # wait for 1 frame
@@ -14,10 +16,10 @@ test "the player moves evenly between waypoints" {
 
 test "a route is written with its moves in words" { expect parse(written).text() == written }
 
-test "a route reads back as it was written" (start: Point, legs: List<(u8, Point)>) {
-  var route = Route.starting_at(start)
-  for (pause, position) in legs {
-    route.add(Waypoint { frame: route.last_frame() + Int(pause) + 1, position })
+test "a route reads back as it was written" (start: Nearby, legs: List<(u8, Nearby)>) {
+  var route = Route.starting_at(start.point())
+  for (pause, to) in legs {
+    route.add(Waypoint { frame: route.last_frame() + Int(pause) + 1, position: to.point() })
   }
 
   if route.waypoints.all(waypoint => waypoint.position.is_on_field()) {

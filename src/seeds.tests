@@ -104,7 +104,7 @@ test "a statement draws once for each `random`, even if it has no effect" (seed:
     `if ? < 0 {}`,
     `if ? >= 0 {} else if ? {}`,
     `repeat 2 + 0 * ? {}`,
-    `launch main(x: -99, size: ?)`,
+    `launch main(x: -100, size: ?)`,
   ] {
     source = "pattern main \{ {statement} launch main(speed: ?) vanish }"
     expect speeds_on(1, source, seed) == [draws(seed)[1]]

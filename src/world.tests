@@ -122,6 +122,26 @@ test "a projectile is removed when it vanishes or passes the margin" {
   expect positions(boss_doing("launch spark(x: -60.001)"), 1) == "120,60"
 }
 
+test "a large projectile's margin is its own size, and not its launcher's" {
+  expect positions(boss_doing("launch spark(x: 440, size: 200) vanish"), 1) == "440,60"
+  expect positions(boss_doing("launch spark(x: 440.001, size: 200) vanish"), 1) == ""
+
+  fight = fight_of(`
+    pattern main { launch disc(y: -100, size: 100) vanish }
+    pattern disc { launch disc(size: 99) launch disc(x: 0) }
+    `)
+  expect positions(fight, 2) == "120,-100 | 120,-100 0,-100"
+}
+
+test "a projectile can be over a billion pixels out, but its script can't read that" {
+  source = `
+    pattern main { launch disc(x: 1000000000, heading: 90, speed: 1, size: 1000000000) vanish }
+    pattern disc { wait 1 turn 0 * x }
+    `
+  expect positions(fight_of(source), 2) == "1000000000,60 | 1000000001,60"
+  expect positions(fight_of(source), 3) fails Fault { problem: :out_of_range, frame: 3, .. }
+}
+
 test "a script aims at where the player is" {
   fight = boss_doing("turn to aim")
   world = World.new(fight, none).next(fight, Point { x: 20_000, y: 160_000 })
@@ -272,6 +292,7 @@ test "the largest numbers give a result or a fault, and never a panic" {
     "turn {huge} over 1000000000 turn to {huge} over 2",
     "accelerate to {huge} accelerate to -{huge} over 2",
     "launch main(x: {huge}, heading: {huge}) launch main(speed: {huge}, size: {huge})",
+    "turn to aim launch main(x: {huge}, y: {huge}, speed: {huge}, size: 1000000000)",
     "turn sin({huge}) + cos({huge}) + floor({huge}) % {huge} turn random(-abs({huge}), abs({huge}))",
   )
   run_briefly("pattern main \{ {body} }") catch Fault(fault) {
