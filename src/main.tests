@@ -174,3 +174,54 @@ test "a large disc stays until its center is more than its size past an edge" wi
   expect sparks("run fight --frames 4 --every 1 --show counts", script)
     == CommandResult { stdout: expected }
 }
+
+test "dodge finds no way through a solid wall, however fast it falls" with scenarios {
+  wall = `pattern main { repeat 61 as i { launch p(x: 4 * i, y: 0, speed: 5) } } pattern p {}`
+  expect sparks("dodge fight --frames 60", wall)
+    == CommandResult { exit_code: 1, stdout: "no route on a grid of 6 pixels survives frame 49\n" }
+}
+
+test "replay names the oldest to touch between frames, even if it has left play" with scenarios {
+  script = `
+    pattern main {
+      launch wide(x: 123.001, y: 100, speed: 400)
+      launch graze(x: 117, y: 100, speed: 400)
+      launch square(x: 120, y: 100, speed: 150)
+    }
+    pattern wide {} pattern graze {} pattern square {}
+    `
+  expected = """
+    frame 2: 2 alive (main 1, square 1)
+    failed on frame 2: the player at 120,210 was hit by graze between frames 1 and 2
+
+    """
+  route = "frame 0 at 120,210\nframe 10 at 120,210"
+  expect sparks("replay fight route --show counts", script, route)
+    == CommandResult { exit_code: 1, stdout: expected }
+}
+
+test "a player can't dash through a projectile that's at rest" with scenarios {
+  expected = """
+    frame 2: 1 alive (main 1)
+    failed on frame 2: the player at 120,55 was hit by main between frames 1 and 2
+
+    """
+  route = "frame 0 at 120,75\nframe 3 at 120,45"
+  expect sparks("replay fight route --speed 10 --show counts", `pattern main {}`, route)
+    == CommandResult { exit_code: 1, stdout: expected }
+}
+
+test "a projectile doesn't hit where it was earlier, or will be later" with scenarios {
+  script = `
+    pattern main {
+      launch lead(x: 114, y: 210, heading: 90, speed: 10)
+      launch brief(x: 115, y: 210)
+      wait 2
+      launch late(x: 125, y: 210)
+    }
+    pattern lead {} pattern brief { vanish } pattern late {}
+    `
+  route = "frame 0 at 100,210\nframe 5 at 150,210"
+  expect sparks("replay fight route --speed 10 --show counts", script, route)
+    == CommandResult { stdout: "frame 5: 3 alive (main 1, lead 1, late 1)\nsurvived to frame 5\n" }
+}
