@@ -1,7 +1,7 @@
 // Compares the whole search with a plain model.
 import random
 import ./geometry { Point }
-import ./helpers { boss_doing, fight_of }
+import ./helpers { boss_doing, fight_of, model_passes_within }
 import ./replay { Player }
 import ./world { World }
 
@@ -32,6 +32,27 @@ fn model_is_safe(world: World, x: Int, y: Int, size: Int) -> Bool {
   })
 }
 
+// A projectile on one frame, and how far it goes by the next, whether or not it's then in play.
+data Flight { x: Int, y: Int, dx: Int, dy: Int, size: Int }
+
+// In these fights, nothing vanishes or changes its course.
+fn model_flights(world: World) -> List<Flight> {
+  world.projectiles.map(each => Flight {
+    x: each.position.x,
+    y: each.position.y,
+    dx: geometry.times_sine(each.speed, each.heading),
+    dy: -geometry.times_cosine(each.speed, each.heading),
+    size: each.size,
+  })
+}
+
+fn model_is_clear(flights: [Flight], player: Flight) -> Bool {
+  flights.all(each => {
+    (x, y) = (each.x - player.x, each.y - player.y)
+    not model_passes_within(each.size + player.size, x, y, each.dx - player.dx, each.dy - player.dy)
+  })
+}
+
 // `last_alive` is -1 if the player is hit at the start. `least_moving` is for the routes that end
 // on a point of the grid.
 data Prediction { last_alive: Int, least_moving: Int? }
@@ -44,10 +65,11 @@ fn predict(fight: Fight, goal: Goal) -> Prediction {
     return Prediction { last_alive: -1, least_moving: none }
   }
 
+  flights = worlds.map(model_flights)
   var last_alive = 0
   for spacing in goal.spacing..=240 {
     if spacing % goal.spacing != 0 { continue }
-    prediction = predict_on_grid(worlds, goal, spacing * 1000)
+    prediction = predict_on_grid(worlds, flights, goal, spacing * 1000)
     if prediction.last_alive == goal.frames { return prediction }
     last_alive = max(last_alive, prediction.last_alive)
   }
@@ -56,7 +78,7 @@ fn predict(fight: Fight, goal: Goal) -> Prediction {
 }
 
 // Tries every move, from every point and frame that can be reached.
-fn predict_on_grid(worlds: [World], goal: Goal, step: Int) -> Prediction {
+fn predict_on_grid(worlds: [World], flights: [List<Flight>], goal: Goal, step: Int) -> Prediction {
   frames = goal.frames
   strides = List.filled_by(3, axes => model_stride(step, axes, goal.player.speed))
   var reached = List.filled(frames + 1, Map<(Int, Int), Int>()), last_alive = 0
@@ -76,6 +98,17 @@ fn predict_on_grid(worlds: [World], goal: Goal, step: Int) -> Prediction {
           if not model_is_safe(worlds[now], x + dx * offset, y + dy * offset, goal.player.size) {
             break
           }
+
+          before = if i == 0 { 0 } else { stride[i - 1] }
+          player = Flight {
+            x: x + dx * before,
+            y: y + dy * before,
+            dx: dx * (offset - before),
+            dy: dy * (offset - before),
+            size: goal.player.size,
+          }
+
+          if not model_is_clear(flights[now - 1], player) { break }
 
           last_alive = max(last_alive, now)
           if i + 1 < stride.size { continue }

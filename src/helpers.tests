@@ -14,3 +14,11 @@ pub data Nearby { x: NearbyCoordinate, y: NearbyCoordinate }
 pub type NearbyCoordinate = Int where -60_000 <= it <= 300_000
 
 pub fn Nearby.point(self) -> Point { Point { x: @x, y: @y } }
+
+// Whether a center that goes evenly from x,y by dx,dy is ever within `reach` of 0,0. Its squared
+// distance less the squared reach is a t² + b t + c, so this asks if that gets to 0 for t in 0
+// to 1.
+pub fn model_passes_within(reach: Int, x: Int, y: Int, dx: Int, dy: Int) -> Bool {
+  (a, b, c) = (dx * dx + dy * dy, 2 * (x * dx + y * dy), x * x + y * y - reach * reach)
+  c <= 0 or a + b + c <= 0 or 0 < -b < 2 * a and i128(b) * b >= i128(a) * c * 4
+}
