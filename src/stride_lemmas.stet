@@ -1,0 +1,151 @@
+// Why a few sums and products settle what happens at every instant of a move.
+part of stride
+
+// A point that stays too far away along one axis is never within reach.
+proof fn needs_both_axes(reach: Int, x: Int, y: Int, dx: Int, dy: Int) {
+  require reach >= 0
+
+  spec is_near = is_near_on_axis(reach, x, dx) and is_near_on_axis(reach, y, dy)
+  claim if is_ever_within(reach, x, y, dx, dy) { is_near }
+
+  prove every instant: Instant {
+    if is_within_at(instant, reach, x, y, dx, dy) { is_near }
+  } by {
+    along_axis(instant.part, instant.whole, reach, x, dx)
+    along_axis(instant.part, instant.whole, reach, y, dy)
+  }
+}
+
+spec fn is_near_on_axis(reach: Int, x: Int, dx: Int) -> Bool {
+  min(x, x + dx) <= reach and max(x, x + dx) >= -reach
+}
+
+proof fn along_axis(part: Int, whole: Int, reach: Int, x: Int, dx: Int) {
+  require 0 <= part <= whole, whole > 0, reach >= 0
+
+  spec then = whole * x + part * dx
+  claim then * then >= 0
+  claim if then * then <= (whole * reach) * (whole * reach) { is_near_on_axis(reach, x, dx) }
+
+  prove whole * min(x, x + dx) <= then <= whole * max(x, x + dx)
+  root_is_at_most(then, whole * reach)
+}
+
+proof fn root_is_at_most(a: Int, b: Int) {
+  claim if b >= 0 and a * a <= b * b { -b <= a <= b }
+
+  product_grows(b + 1, b + 1, a, a)
+  product_grows(b + 1, b + 1, -a, -a)
+}
+
+// It's within reach at some instant exactly if it is when it's nearest.
+proof fn nearest_decides(reach: Int, x: Int, y: Int, dx: Int, dy: Int) {
+  spec approach = -(x * dx + y * dy)
+  spec travel = dx * dx + dy * dy
+  spec cross = x * dy - y * dx
+  spec ever = is_ever_within(reach, x, y, dx, dy)
+  claim if approach <= 0 { ever == (x * x + y * y <= reach * reach) }
+  claim if approach >= travel {
+    ever == ((x + dx) * (x + dx) + (y + dy) * (y + dy) <= reach * reach)
+  }
+
+  claim if 0 < approach < travel { ever == (cross * cross <= reach * reach * travel) }
+
+  if approach <= 0 { nearest_at_start(reach, x, y, dx, dy) }
+  if approach >= travel { nearest_at_end(reach, x, y, dx, dy) }
+  if 0 < approach < travel {
+    nearest_between(reach, x, y, dx, dy, approach, travel, cross)
+  }
+}
+
+proof fn nearest_at_start(reach: Int, x: Int, y: Int, dx: Int, dy: Int) {
+  require x * dx + y * dy >= 0
+  claim is_ever_within(reach, x, y, dx, dy) == (x * x + y * y <= reach * reach)
+
+  one_instant_is_enough(Instant { part: 0, whole: 1 }, reach, x, y, dx, dy)
+  prove every instant: Instant {
+    if is_within_at(instant, reach, x, y, dx, dy) { x * x + y * y <= reach * reach }
+  } by {
+    recedes(instant.part, instant.whole, reach, x, y, dx, dy)
+  }
+}
+
+// This is the start of the same move, played backward.
+proof fn nearest_at_end(reach: Int, x: Int, y: Int, dx: Int, dy: Int) {
+  require -(x * dx + y * dy) >= dx * dx + dy * dy
+
+  spec ends_within = (x + dx) * (x + dx) + (y + dy) * (y + dy) <= reach * reach
+  claim is_ever_within(reach, x, y, dx, dy) == ends_within
+
+  one_instant_is_enough(Instant { part: 1, whole: 1 }, reach, x, y, dx, dy)
+  prove every instant: Instant {
+    if is_within_at(instant, reach, x, y, dx, dy) { ends_within }
+  } by {
+    recedes(instant.whole - instant.part, instant.whole, reach, x + dx, y + dy, -dx, -dy)
+  }
+}
+
+proof fn nearest_between(
+  reach: Int,
+  x: Int,
+  y: Int,
+  dx: Int,
+  dy: Int,
+  approach: Int,
+  travel: Int,
+  cross: Int,
+) {
+  require approach == -(x * dx + y * dy), travel == dx * dx + dy * dy, cross == x * dy - y * dx
+  require 0 < approach < travel
+  claim is_ever_within(reach, x, y, dx, dy) == (cross * cross <= reach * reach * travel)
+
+  one_instant_is_enough(Instant { part: approach, whole: travel }, reach, x, y, dx, dy)
+  off_the_line(approach, travel, reach, x, y, dx, dy)
+  prove every instant: Instant {
+    if is_within_at(instant, reach, x, y, dx, dy) { cross * cross <= reach * reach * travel }
+  } by {
+    off_the_line(instant.part, instant.whole, reach, x, y, dx, dy)
+  }
+}
+
+proof fn one_instant_is_enough(instant: Instant, reach: Int, x: Int, y: Int, dx: Int, dy: Int) {
+  claim if is_within_at(instant, reach, x, y, dx, dy) { is_ever_within(reach, x, y, dx, dy) }
+}
+
+// A point that doesn't begin by getting nearer never does.
+proof fn recedes(part: Int, whole: Int, reach: Int, x: Int, y: Int, dx: Int, dy: Int) {
+  require x * dx + y * dy >= 0
+  claim if is_within_at(Instant { part, whole }, reach, x, y, dx, dy) {
+    x * x + y * y <= reach * reach
+  }
+
+  if part >= 0 and whole > 0 {
+    mul_nonnegative(whole * part, x * dx + y * dy)
+    square_is_nonnegative(part * dx)
+    square_is_nonnegative(part * dy)
+    scaling_keeps_order(x * x + y * y, reach * reach, whole * whole)
+  }
+}
+
+// By Pythagoras, its squared distance is the line's, plus the square of how far it is along the
+// line from the nearest point.
+proof fn off_the_line(part: Int, whole: Int, reach: Int, x: Int, y: Int, dx: Int, dy: Int) {
+  spec travel = dx * dx + dy * dy
+  spec cross = x * dy - y * dx
+  spec along = part * travel + whole * (x * dx + y * dy)
+  spec is_within = is_within_at(Instant { part, whole }, reach, x, y, dx, dy)
+
+  require travel > 0, 0 <= part <= whole, whole > 0
+
+  claim if is_within { cross * cross <= reach * reach * travel }
+  claim if along == 0 and cross * cross <= reach * reach * travel { is_within }
+
+  (then_x, then_y) = (whole * x + part * dx, whole * y + part * dy)
+  distance = then_x * then_x + then_y * then_y
+  prove distance * travel == cross * cross * (whole * whole) + along * along
+  square_is_nonnegative(along)
+  scaling_keeps_order(distance, (whole * reach) * (whole * reach), travel)
+  scaling_keeps_order(cross * cross, reach * reach * travel, whole * whole)
+}
+
+proof fn square_is_nonnegative(a: Int) { claim a * a >= 0 }
