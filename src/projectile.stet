@@ -4,6 +4,7 @@ import ./expression { Context, Expression, Problem }
 import ./geometry { Heading, Point }
 import ./number { Frames, NonNegative, Number }
 import ./script { Action, Change, Launch, Script }
+import ./track { Track }
 
 // What's the same for every projectile in a frame.
 pub data Conditions { frame: Frames, difficulty: Number, player: Point? }
@@ -24,7 +25,7 @@ pub type Projectile {
   pub readonly heading: Heading,
   pub readonly speed: Number,
   pub readonly size: NonNegative,  // its radius
-  pub readonly is_gone: Bool = false,
+  pub readonly has_vanished: Bool = false,
   turning: Ramp? = none,
   accelerating: Ramp? = none,
   variables: List<Number>,
@@ -36,7 +37,7 @@ pub type Projectile {
 pub spec fn Projectile.is_new_on(self, frame: Int) -> Bool {
   @launched_on == frame
     and @age == 0
-    and not @is_gone
+    and not @is_gone()
     and @next_instruction == 0
     and @resumes_on <= frame + 1
     and @turning is none
@@ -80,6 +81,17 @@ spec fn request(order: Launch, launcher: Context, rng: Rng) -> Request fails Pro
 spec fn is_inside_margin(x: Int, y: Int, size: Int) -> Bool {
   past_edge = max(max(-x, x - 240_000), max(-y, y - 240_000))
   past_edge <= 60_000 or past_edge <= size
+}
+
+pub fn Projectile.is_gone(self) -> Bool {
+  claim result == (@has_vanished or not is_inside_margin(@position.x, @position.y, @size))
+
+  @has_vanished or not @position.is_in_play(@size)
+}
+
+// Returns the track that brought it to where it is.
+pub fn Projectile.track_from(self, from: Point?) -> Track {
+  Track { pattern: @pattern, size: @size, from, to: @position }
 }
 
 // Returns none if the projectile would start beyond the field's margin.
@@ -146,7 +158,7 @@ spec fn children_so_far() -> List<Projectile> {
   launch.calls.filter_map(call => call.result else none)
 }
 
-spec fn has_vanished() -> Bool { Projectile.perform(action: :vanish) called }
+spec fn ran_vanish() -> Bool { Projectile.perform(action: :vanish) called }
 
 // Runs the script until it waits, and then moves. Returns the projectiles that this one launched.
 pub fn Projectile.act(
@@ -164,14 +176,11 @@ pub fn Projectile.act(
     Projectile.perform(action: first.action) called
   }
 
-  // It moves once, after its script, and is only gone if it vanishes or passes the margin.
+  // It moves once, after its script, and only a `vanish` makes it vanish.
   claim if succeeds { Projectile.move.calls.size == 1 }
   claim before Projectile.perform(_, _, _, _, _) { Projectile.move never called }
   claim if succeeds { @position == (old @position).moved(@heading, @speed) }
-  claim if succeeds {
-    @is_gone
-      == (old @is_gone or has_vanished() or not is_inside_margin(@position.x, @position.y, @size))
-  }
+  claim if succeeds { @has_vanished == (old @has_vanished or ran_vanish()) }
 
   // It returns every child, just as `launch` made it.
   claim if succeeds { result == children_so_far() }
@@ -187,12 +196,12 @@ pub fn Projectile.act(
   var children = List<Projectile>()
   code = script.patterns[@pattern].code
   spec var passes = 0
-  while @resumes_on <= now.frame and @next_instruction < code.size and not @is_gone {
+  while @resumes_on <= now.frame and @next_instruction < code.size and not @has_vanished {
     invariant children == children_so_far()
-    invariant @is_gone == (old @is_gone or has_vanished())
+    invariant @has_vanished == (old @has_vanished or ran_vanish())
     invariant if (old self).is_new_on(now.frame - 1) and code.first() is some(first) {
       Projectile.perform(action: first.action) called
-        or @next_instruction == 0 and @resumes_on <= now.frame and not @is_gone
+        or @next_instruction == 0 and @resumes_on <= now.frame and not @has_vanished
     }
 
     invariant if alone is not none {
@@ -301,7 +310,7 @@ fn Projectile.perform(
       if @accelerating is none { @speed = target }
     }
     :launch(index) => return launch(script, script.launches[index], @context(now), edit rng)
-    :vanish => @is_gone = true
+    :vanish => @has_vanished = true
     :assign(slot, value) => @variables[slot] = value.evaluate(@context(now), edit rng)
     :jump(target) => @next_instruction = target
     :jump_unless(condition, target) => {
@@ -342,7 +351,6 @@ fn Projectile.move(edit self) {
   if advance(edit @turning) is some(angle) { @heading = geometry.heading_of(angle) }
   if advance(edit @accelerating) is some(speed) { @speed = speed }
   @position = @position.moved(@heading, @speed)
-  if not @position.is_in_play(@size) { @is_gone = true }
 }
 
 // Returns none for a change that takes no time.

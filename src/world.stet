@@ -5,6 +5,7 @@ import ./geometry { Point }
 import ./number { Frames, Number }
 import ./projectile { Conditions, Fault, Projectile }
 import ./script { Script }
+import ./track { Track }
 
 // All that decides how a fight goes, apart from where the player is.
 pub data Fight { script: Script, difficulty: Number, seed: Int }
@@ -12,6 +13,7 @@ pub data Fight { script: Script, difficulty: Number, seed: Int }
 pub type World {
   pub readonly frame: Frames,
   pub readonly projectiles: List<Projectile>,  // in the order that they were launched
+  pub readonly tracks: List<Track>,            // since the frame before, in that order too
   pub readonly launched: Int,                  // how many there have ever been
   rng: Rng,
 }
@@ -25,6 +27,10 @@ pub type World {
 pub fn World.new(fight: Fight, player: Point?) -> World uses nothing {
   claim if succeeds { result.frame == 0 }
   claim if succeeds { result.projectiles is [only] and only.is_new_on(0) }
+  claim if succeeds {
+    result.tracks == result.projectiles.map(each => track_of(each, none))
+  }
+
   claim if World.new(fight, none) returns alone { succeeds and identical(result, alone) }
 
   origin = Context {
@@ -45,17 +51,38 @@ pub fn World.new(fight: Fight, player: Point?) -> World uses nothing {
   }
 
   boss = launched else panic("the boss starts on the field")
-  World { frame: 0, projectiles: [boss], launched: 1, rng }
+  World { frame: 0, projectiles: [boss], tracks: [boss.track_from(none)], launched: 1, rng }
 }
 
-// Some projectiles after each has acted once, in order, and all the children that they launched.
-spec data Round { actors: List<Projectile>, children: List<Projectile>, rng: Rng }
+spec fn track_of(each: Projectile, from: Point?) -> Track {
+  Track { pattern: each.pattern, size: each.size, from, to: each.position }
+}
+
+// Some projectiles after each has acted once, in order, the moves of those that didn't vanish, and
+// all the children that they launched.
+spec data Round {
+  actors: List<Projectile>,
+  moves: List<Track>,
+  children: List<Projectile>,
+  rng: Rng,
+}
 
 spec fn round_of(projectiles: [Projectile], script: Script, now: Conditions, rng: Rng) -> Round? {
-  last = projectiles.last() else return Round { actors: [], children: [], rng }
+  last = projectiles.last() else return Round { actors: [], moves: [], children: [], rng }
   earlier = try round_of(projectiles[..projectiles.size - 1], script, now, rng)
   (actor, children, after) = try last.after_acting(script, now, earlier.rng)
-  Round { actors: earlier.actors + [actor], children: earlier.children + children, rng: after }
+  moves = if actor.has_vanished {
+    earlier.moves
+  } else {
+    earlier.moves + [track_of(actor, last.position)]
+  }
+
+  Round {
+    actors: earlier.actors + [actor],
+    moves,
+    children: earlier.children + children,
+    rng: after,
+  }
 }
 
 // Returns the next frame. `player` is where `aim` points, and if it's none, aiming is a fault.
@@ -66,9 +93,15 @@ pub fn World.next(take self, fight: Fight, player: Point?) -> World uses nothing
   spec conditions = Conditions { frame: old @frame + 1, difficulty: fight.difficulty, player }
   claim if succeeds {
     round_of(@projectiles, fight.script, conditions, @rng) is some(round)
-      and result.projectiles == round.actors.filter(each => not each.is_gone) + round.children
+      and result.projectiles == round.actors.filter(each => not each.is_gone()) + round.children
       and result.launched == @launched + round.children.size
       and identical(result.rng, round.rng)
+  }
+
+  // It has the track of every move, even one that ends out of play, and then that of every child.
+  claim if succeeds {
+    round_of(@projectiles, fight.script, conditions, @rng) is some(round)
+      and result.tracks == round.moves + round.children.map(child => track_of(child, none))
   }
 
   // A frame that doesn't aim goes the same way wherever the player is.
@@ -77,23 +110,33 @@ pub fn World.next(take self, fight: Fight, player: Point?) -> World uses nothing
   now = Conditions { frame: @frame + 1, difficulty: fight.difficulty, player }
   launched_before = @launched
   var rng = @rng, projectiles = take @projectiles, children = List<Projectile>()
+  var tracks = take @tracks
+  tracks.clear()
   for at, edit each in projectiles {
     invariant round_of((old @projectiles)[..at], fight.script, now, old @rng) is some(round)
-      and identical(round, Round { actors: projectiles[..at], children, rng })
+      and identical(round, Round { actors: projectiles[..at], moves: tracks, children, rng })
     invariant identical(projectiles[at..], (old @projectiles)[at..])
     invariant if (old self).next(fight, none) returns _ {
       projectiles == World.next.given(old self, fight, none).after(at).projectiles
+        and tracks == World.next.given(old self, fight, none).after(at).tracks
         and children == World.next.given(old self, fight, none).after(at).children
         and identical(rng, World.next.given(old self, fight, none).after(at).rng)
     }
 
+    from = each.position
     children.append(each.act(fight.script, now, edit rng))
+    if not each.has_vanished { tracks.push(each.track_from(from)) }
   }
 
+  prove round_of(old @projectiles, fight.script, now, old @rng) is some(round)
+    and identical(round, Round { actors: projectiles, moves: tracks, children, rng })
   launched = launched_before + children.size
-  projectiles.retain(each => not each.is_gone)
+  tracks.append(children.map(child => child.track_from(none)))
+  spec actors = projectiles
+  projectiles.retain(each => not each.is_gone())
+  prove projectiles == actors.filter(each => not each.is_gone())
   projectiles.append(children)
-  World { frame: now.frame, projectiles, launched, rng }
+  World { frame: now.frame, projectiles, tracks, launched, rng }
 }
 
 // A frame of the fight when it's run with no player. It's none from the first fault or `aim` on.

@@ -122,6 +122,21 @@ test "a projectile is removed when it vanishes or passes the margin" {
   expect positions(boss_doing("launch spark(x: -60.001)"), 1) == "120,60"
 }
 
+test "a frame has the track of each move that counts, and then of each new projectile" {
+  fight = fight_of(`
+    pattern main {
+      launch exit(speed: 400) launch brief(speed: 400) launch stay(speed: 1) wait 1 launch stay
+    }
+    pattern exit {} pattern brief { vanish } pattern stay {}
+    `)
+  tracks = World.new(fight, none).next(fight, none).next(fight, none).tracks.map(track => {
+    "{fight.script.patterns[track.pattern].name} {track.from?.text() else "new"} {track.to}"
+  })
+
+  expect tracks
+    == ["main 120,60 120,60", "exit 120,60 120,460", "stay 120,60 120,61", "stay new 120,60"]
+}
+
 test "a large projectile's margin is its own size, and not its launcher's" {
   expect positions(boss_doing("launch spark(x: 440, size: 200) vanish"), 1) == "440,60"
   expect positions(boss_doing("launch spark(x: 440.001, size: 200) vanish"), 1) == ""
