@@ -183,7 +183,7 @@ fn ambush(edit rng: random.Rng, center: Point) -> Fight {
 test "the search matches the model with the usual grid and speed, and small sparks" {
   set_time_limit(120s)
   var tally = Tally {}
-  for seed in 0..1000 {
+  for seed in 0..2000 {
     var rng = random.new(seed)
     goal = Goal { ..usual, frames: rng.between(5, 45) }
     tally.compare(ambush(edit rng, goal.start), goal)

@@ -1,129 +1,154 @@
-// An index of one frame's projectiles, for testing many points against them quickly.
+// An index of one frame's tracks, for testing many of the player's strides against them quickly.
 import ./geometry { Point }
 import ./number { NonNegative }
-import ./projectile { Projectile }
+import ./stride { Stride }
+import ./track { Track }
 
-const bucket_size = 8 * number.one
+// This is about 8 pixels. The search divides by it all the time, so it's a power of two.
+const bucket_size = 8192
 const buckets_across = geometry.field_size / bucket_size + 1
 
-// The player is hit if their center is within `reach` of this center.
-data Disc { center: Point, reach: Size }
-
-// Each bucket is a square of the field, and lists every disc that might reach into it.
-pub type Hazards { buckets: List<List<Disc>> }
+// Each bucket is a square of the field, and lists the position in `tracks` of every track that
+// might hit a player who's in it.
+pub type Hazards {
+  pub readonly tracks: [Track],
+  pub readonly player_size: NonNegative,
+  buckets: List<List<u32>>,
+}
   claim @buckets.size == buckets_across * buckets_across
+  claim every at, track in @tracks { is_listed(at, area_of(track, @player_size), @buckets) }
 
-spec fn reaches(center: Point, reach: Int, point: Point) -> Bool {
-  (dx, dy) = (point.x - center.x, point.y - center.y)
-  dx * dx + dy * dy <= reach * reach
+// A block of buckets, which includes its last row and column.
+data Area { left: Int, right: Int, top: Int, bottom: Int }
+
+// Returns the buckets that a track might reach into. If it's off the field, the area is empty.
+fn area_of(track: Track, player_size: NonNegative) -> Area {
+  (from, to, reach) = (track.from else track.to, track.to, track.size + player_size)
+  Area {
+    left: max((min(from.x, to.x) - reach).floor_div(bucket_size), 0),
+    right: min((max(from.x, to.x) + reach).floor_div(bucket_size), buckets_across - 1),
+    top: max((min(from.y, to.y) - reach).floor_div(bucket_size), 0),
+    bottom: min((max(from.y, to.y) + reach).floor_div(bucket_size), buckets_across - 1),
+  }
 }
 
-spec fn bucket_of(point: Point) -> Int {
-  point.y / bucket_size * buckets_across + point.x / bucket_size
+// Returns the buckets that a stride on the field might pass through.
+inline fn area_under(player: Stride) -> Area {
+  Stride { from, to } = player
+  Area {
+    left: min(from.x, to.x) / bucket_size,
+    right: max(from.x, to.x) / bucket_size,
+    top: min(from.y, to.y) / bucket_size,
+    bottom: max(from.y, to.y) / bucket_size,
+  }
 }
 
-spec fn disc_of(projectile: Projectile, player_size: NonNegative) -> Disc {
-  Disc { center: projectile.position, reach: projectile.size + player_size }
+// The row and column where two areas begin to overlap, if they do.
+spec fn Area.first_shared(self, other: Area) -> (Int, Int) {
+  (max(@top, other.top), max(@left, other.left))
 }
 
-// Whether the disc is in the bucket of every point that it reaches.
-spec fn is_indexed(disc: Disc, buckets: [List<Disc>]) -> Bool {
-  every point: Point {
-    if point.is_on_field() and reaches(disc.center, disc.reach, point) {
-      bucket_of(point) < buckets.size and buckets[bucket_of(point)].has(disc)
+spec fn Area.has(self, bucket: Int) -> Bool {
+  @top <= bucket / buckets_across <= @bottom and @left <= bucket % buckets_across <= @right
+}
+
+spec fn is_listed(at: Int, area: Area, buckets: [List<u32>]) -> Bool {
+  every i in 0..buckets.size {
+    if area.has(i) {
+      any entry in buckets[i] { entry == at }
     }
   }
 }
 
-pub fn Hazards.new(projectiles: [Projectile], player_size: NonNegative) -> Hazards {
-  // The index gives the same answer as testing every projectile.
-  claim every point: Point {
-    if point.is_on_field() {
-      result.hits(point)
-        == any each in projectiles { reaches(each.position, each.size + player_size, point) }
-    }
-  }
+pub fn Hazards.new(tracks: [Track], player_size: NonNegative) -> Hazards {
+  claim result.tracks == tracks and result.player_size == player_size
 
-  var buckets = List.filled(buckets_across * buckets_across, List<Disc>())
-  for at, each in projectiles {
-    // No projectile is missed, and no disc is made up.
-    invariant every earlier in projectiles[..at] {
-      is_indexed(disc_of(earlier, player_size), buckets)
-    }
+  var buckets = List.filled(buckets_across * buckets_across, List<u32>())
+  for at, track in tracks { add(edit buckets, u32(at), area_of(track, player_size)) }
 
-    invariant every bucket in buckets {
-      every disc in bucket {
-        any source in projectiles { disc == disc_of(source, player_size) }
-      }
-    }
-
-    add(edit buckets, Disc { center: each.position, reach: each.size + player_size })
-  }
-
-  Hazards { buckets }
+  Hazards { tracks, player_size, buckets }
 }
 
-// Whether every bucket has kept its discs, and has gained none but this one.
-spec fn only_adds(before: [List<Disc>], after: [List<Disc>], disc: Disc) -> Bool {
-  after.size == before.size and every i in 0..after.size {
-    (every each in before[i] { after[i].has(each) })
-      and (every each in after[i] { each == disc or before[i].has(each) })
+inline fn add(edit buckets: List<List<u32>>, entry: u32, area: Area) {
+  for row in area.top..=area.bottom {
+    for column in area.left..=area.right { buckets[row * buckets_across + column].push(entry) }
   }
 }
 
-inline fn add(edit buckets: List<List<Disc>>, disc: Disc) {
-  proved require buckets.size == buckets_across * buckets_across
-  claim only_adds(old buckets, buckets, disc)
-  claim is_indexed(disc, buckets)
+pub inline fn Hazards.hits(self, player: Stride) -> Bool {
+  require player.from.is_on_field(), player.to.is_on_field()
 
-  (left, right) = span(disc.center.x, disc.reach)
-  (top, bottom) = span(disc.center.y, disc.reach)
-  prove every point: Point {
-    if point.is_on_field() and reaches(disc.center, disc.reach, point) {
-      left <= point.x / bucket_size <= right and top <= point.y / bucket_size <= bottom
+  // The index gives the same answer as testing every track.
+  claim result == any track in @tracks { track.meets(player, @player_size) }
+
+  area = area_under(player)
+
+  // A track that meets the player is listed in one of those buckets.
+  prove every track in @tracks {
+    if track.meets(player, @player_size) {
+      (row, column) = area.first_shared(area_of(track, @player_size))
+      area.top <= row <= area.bottom
+        and area.left <= column <= area.right
+        and not @is_clear(row, column, player)
     }
   } by {
-    inside_square(disc.center, disc.reach, point)
+    shares_a_bucket(track, @player_size, player)
   }
 
-  for row in top..=bottom {
-    invariant every i in 0..buckets.size {
-      if top <= i / buckets_across < row and left <= i % buckets_across <= right {
-        buckets[i].has(disc)
-      }
+  // Most strides stay in one bucket, and are much quicker without the loops.
+  if area.left == area.right and area.top == area.bottom {
+    return @hits_in(area.top, area.left, player)
+  }
+
+  for row in area.top..area.bottom + 1 {
+    invariant every r in area.top..row {
+      every c in area.left..=area.right { @is_clear(r, c, player) }
     }
 
-    for column in left..=right {
-      invariant every i in 0..buckets.size {
-        if top <= i / buckets_across
-            and i < row * buckets_across + column
-            and left <= i % buckets_across <= right {
-          buckets[i].has(disc)
-        }
-      }
+    for column in area.left..area.right + 1 {
+      invariant every c in area.left..column { @is_clear(row, c, player) }
 
-      buckets[row * buckets_across + column].push(disc)
+      if @hits_in(row, column, player) { return true }
+    }
+  }
+
+  false
+}
+
+// Whether the player meets none of the tracks that might reach into this bucket.
+spec fn Hazards.is_clear(self, row: Int, column: Int, player: Stride) -> Bool {
+  opaque
+
+  every track in @tracks {
+    if area_of(track, @player_size).has(row * buckets_across + column) {
+      not track.meets(player, @player_size)
     }
   }
 }
 
-// Returns the first and last bucket that a disc covers along one axis. If it's off the field, the
-// first is above the last.
-fn span(center: Int, reach: Int) -> (Int, Int) {
-  first = (center - reach).floor_div(bucket_size)
-  last = (center + reach).floor_div(bucket_size)
-  (max(first, 0), min(last, buckets_across - 1))
-}
-
-pub fn Hazards.hits(self, point: Point) -> Bool {
-  require point.is_on_field()
-
-  bucket = @buckets[point.y / bucket_size * buckets_across + point.x / bucket_size]
-  bucket.any(disc => disc.center.is_within(disc.reach, point))
-}
-
-proof fn inside_square(center: Point, reach: Int, point: Point) {
-  claim if reach >= 0 and reaches(center, reach, point) {
-    (point.x - center.x).abs() <= reach and (point.y - center.y).abs() <= reach
+inline fn Hazards.hits_in(self, row: Int, column: Int, player: Stride) -> Bool {
+  claim if result {
+    any track in @tracks { track.meets(player, @player_size) }
   }
+
+  claim result or @is_clear(row, column, player)
+
+  @buckets[row * buckets_across + column].any(at => @tracks[at].touches(player, @player_size))
+}
+
+proof fn shares_a_bucket(track: Track, player_size: NonNegative, player: Stride) {
+  require player.from.is_on_field(), player.to.is_on_field()
+
+  spec reached = area_of(track, player_size)
+  spec under = area_under(player)
+  claim if track.meets(player, player_size) {
+    (row, column) = under.first_shared(reached)
+    0 <= row <= min(under.bottom, reached.bottom) < buckets_across
+      and 0 <= column <= min(under.right, reached.right) < buckets_across
+      and reached.has(row * buckets_across + column)
+  }
+
+  swept = Stride { from: track.from else track.to, to: track.to }
+  stride.meeting_is_near(swept, track.size + player_size, player)
+  prove if track.meets(player, player_size) { swept.is_near(track.size + player_size, player) }
 }

@@ -8,6 +8,7 @@ import ./hazards { Hazards }
 import ./number { Frames }
 import ./replay { Player }
 import ./route { Route, Waypoint }
+import ./stride { Stride }
 import ./world { Fight, World }
 
 pub data Goal { player: Player, start: Point, frames: Frames, spacing: Spacing }
@@ -64,14 +65,15 @@ fn search_grids(fight: Fight, goal: Goal, spacings: [Spacing]) -> Finding {
   }
 
   var world = World.new(fight, none)
-  if Hazards.new(world.projectiles, goal.player.size).hits(goal.start) { return :trapped(0) }
+  at_start = Stride { from: goal.start, to: goal.start }
+  if Hazards.new(world.tracks, goal.player.size).hits(at_start) { return :trapped(0) }
 
   var searches = spacings.map(spacing => Search.new(goal, spacing))
   while world.frame < goal.frames and not searches.is_empty() {
     invariant fight.unaimed_on(world.frame) is some(expected) and identical(world, expected)
 
     world = world.next(fight, none)
-    hazards = Hazards.new(world.projectiles, goal.player.size)
+    hazards = Hazards.new(world.tracks, goal.player.size)
     for edit each in searches {
       each.set_out()
       each.advance(hazards)
@@ -115,11 +117,15 @@ fn Search.set_out(edit self) {
 fn Search.advance(edit self, hazards: Hazards) {
   @standing.fill(none)
   for edit wave in @waves {
+    (from_x, from_y) = @grid.progress(wave.move, wave.done, wave.duration)
     wave.done += 1
-    (dx, dy) = @grid.progress(wave.move, wave.done, wave.duration)
+    (to_x, to_y) = @grid.progress(wave.move, wave.done, wave.duration)
     wave.travelers.retain(traveler => {
-      from = @grid.points[traveler.from]
-      not hazards.hits(Point { x: from.x + dx, y: from.y + dy })
+      Point { x, y } = @grid.points[traveler.from]
+      not hazards.hits(Stride {
+        from: Point { x: x + from_x, y: y + from_y },
+        to: Point { x: x + to_x, y: y + to_y },
+      })
     })
 
     if wave.done < wave.duration { continue }

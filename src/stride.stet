@@ -35,6 +35,14 @@ pub spec fn Stride.meets(self, reach: Int, other: Stride) -> Bool {
   is_ever_within(reach, x, y, @to.x - other.to.x - x, @to.y - other.to.y - y)
 }
 
+// Whether the boxes around the two strides are within reach of each other along both axes.
+pub spec fn Stride.is_near(self, reach: Int, other: Stride) -> Bool {
+  min(@from.x, @to.x) - reach <= max(other.from.x, other.to.x)
+    and min(other.from.x, other.to.x) <= max(@from.x, @to.x) + reach
+    and min(@from.y, @to.y) - reach <= max(other.from.y, other.to.y)
+    and min(other.from.y, other.to.y) <= max(@from.y, @to.y) + reach
+}
+
 pub fn Stride.comes_within(self, reach: Reach, other: Stride) -> Bool {
   claim result == @meets(reach, other)
 

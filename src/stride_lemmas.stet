@@ -1,6 +1,13 @@
 // Why a few sums and products settle what happens at every instant of a move.
 part of stride
 
+pub proof fn meeting_is_near(one: Stride, reach: Reach, other: Stride) {
+  claim if one.meets(reach, other) { one.is_near(reach, other) }
+
+  (x, y) = (one.from.x - other.from.x, one.from.y - other.from.y)
+  needs_both_axes(reach, x, y, one.to.x - other.to.x - x, one.to.y - other.to.y - y)
+}
+
 // A point that stays too far away along one axis is never within reach.
 proof fn needs_both_axes(reach: Int, x: Int, y: Int, dx: Int, dy: Int) {
   require reach >= 0
