@@ -5,10 +5,6 @@
 - **Does difficulty scale a script by itself?** We decided that it doesn't. Any number in a script
   can use `difficulty` or `scale(easy, hard)`, so the designer says what gets harder, and by how
   much. Scaling every wait, turn and speed alike would only change the tempo.
-- **Can a fast projectile pass through the player between two frames?** We decided that it can.
-  Hits are tested once a frame, after everything has moved. So `dodge` steps through a solid wall of
-  ordinary sparks that falls at speed 5. If the studio's game tests the whole path, that route fails
-  there, and the search and the replay should test it too.
 - **Should a launch far beyond the edge be reported?** It makes nothing, with no message. So rain
   launched at `y: -80` never falls, and `dodge` shows a route that ignores it.
 - **Should `replay` take its options from a route's heading?** It doesn't, so one route can be tried
@@ -25,9 +21,10 @@
 1. A newly launched projectile does nothing until the next frame. From then on it acts once a frame.
 2. The same script, options and seed give exactly the same output, on any machine.
 3. A route that's shown never moves the player faster than their speed, or off the field.
-4. A route that's shown touches no projectile on any frame when it's replayed.
+4. A route that's shown, or that a replay passes, touches no projectile at any moment, on a frame or
+   between two.
 5. The search says that there's no route only if there's none on its grid, or on a multiple of it
-   (12, 18 and so on, for 6). It shows no route for a pattern that aims.
+   (12, 18 and so on, for 6), by that same rule. It shows no route for a pattern that aims.
 6. A mistake in a script is reported with its line, and a number that doesn't fit is never
    quietly wrapped or clamped.
 7. A fight that doesn't aim goes the same way wherever the player is.
@@ -65,6 +62,8 @@ Scripts
 Hits and routes
 - The player and the projectiles are discs, and touching is a hit. The boss can hit, and so can a
   projectile on the frame of its launch, or from beyond the edge.
+- A projectile that moves out of play isn't on that frame, so its hit is "between frames" even if it
+  only touches at the very end of its move.
 - Between waypoints, a position rounds toward the earlier one, to the thousandth. So a slanting move
   that's written by hand at exactly the player's speed may be too fast on some frame.
 - The grid passes through the player's start. The player waits on a point, or moves to one of its

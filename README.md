@@ -51,8 +51,13 @@ at rest and facing down, with a `size` (a radius) of 2.
 
 On each frame, a projectile runs its script until it waits, and then moves. A new one first does so
 on the frame after its launch. When its script ends it flies on. It's removed once its center is over
-60 pixels past an edge, or over its size if that's more, and a launch out there makes nothing. Hits
-are tested once a frame, so a fast projectile can pass through the player.
+60 pixels past an edge, or over its size if that's more, and a launch out there makes nothing.
+
+From one frame to the next, the player and each projectile move at the same time, evenly, in straight
+lines. If their discs touch at any moment, it's a hit on the later frame. The move that takes a
+projectile out of play counts. A new one can hit from the frame of its launch, and one that vanishes
+can't hit after the last frame that has it. `replay` reports moving too fast first, then a touch on
+the frame itself, and then the oldest projectile that touched between frames.
 
 | Statement | What it does |
 |-|-|
@@ -84,8 +89,11 @@ Numbers have three decimals, and are stored as whole thousandths. An expression 
 unless the script has a mistake is only tested.
 
 - When `replay` reaches a verdict, the player survives exactly if, on every frame, they stay on the
-  field, move no further than their speed, and touch no projectile. Otherwise it names the first bad
-  frame. The player is at each waypoint on its frame, but where they are in between is only tested.
+  field, move no further than their speed, and touch no projectile at any moment since the frame
+  before. Otherwise it names the first bad frame. Which mishap and projectile it names is only tested.
+  The player is at each waypoint on its frame, but where they are on other frames is only tested.
+- The moves that can hit are exactly those of the projectiles that didn't vanish, including a move
+  out of play. A new projectile can only hit where it starts, on the frame of its launch.
 - On the frame of its launch, a child has the position, heading, speed, size and parameters that its
   `launch` worked out, and has run none of its script. It starts that on the next frame, and acts
   once on each frame that it's alive. Which values it inherits is only tested.
@@ -102,7 +110,8 @@ unless the script has a mistake is only tested.
   Each move takes the next step, and no other kind of statement disturbs it. The sines and cosines
   that turn a heading and a speed into a move are only tested.
 - `+ - * /` give the exact answer, rounded toward 0 to three decimals, or a mistake if it doesn't fit.
-- The search's index of a frame's projectiles reports a hit exactly where one touches the player.
+- The search's index of a frame's projectiles reports a hit exactly if one touches the player at
+  some moment of their move.
 
 **Checked on every call.** Before `dodge` shows a route, it reads its own text back and replays it.
 It's proved that no route is shown unless it passes that replay, starts where the player does, and
@@ -111,8 +120,8 @@ lasts for all the frames that were asked for.
 **Only tested**
 
 - The search finds a route whenever its grid or a multiple has one, and moves as little as it can on
-  that grid. It's compared with a model that tries every move, on 3,500 short fights and one of 600
-  frames. That one and 1,000 of the others have the usual grid and speed, and small projectiles.
+  that grid. It's compared with a model that tries every move, on 4,500 short fights and one of 600
+  frames. That one and 2,000 of the others have the usual grid and speed, and small projectiles.
 - A seed repeats exactly from one version to the next. Tests pin the numbers of seven seeds, which
   part of a script gets each draw, and two long runs. The compiler does check that a frame uses no
   clock, file or outside randomness.

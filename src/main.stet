@@ -105,15 +105,21 @@ fn play_route(fight: Fight, path: Route, options: Replay) -> u8 {
     return 0
   }
 
-  Console.print("failed on frame {frame}: the player at {position} {describe(mishap, fight)}")
+  Console.print(
+    "failed on frame {frame}: the player at {position} {describe(mishap, fight, frame)}"
+  )
   1
 }
 
-fn describe(mishap: Mishap, fight: Fight) -> Text {
+fn describe(mishap: Mishap, fight: Fight, frame: Int) -> Text {
   match mishap {
     :too_fast => "moved faster than their speed"
     :off_field => "is off the field"
     :hit(shot) => "was hit by {fight.script.patterns[shot.pattern].name} at {shot.position}"
+    :crossed(track) => {
+      name = fight.script.patterns[track.pattern].name
+      "was hit by {name} between frames {frame - 1} and {frame}"
+    }
   }
 }
 

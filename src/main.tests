@@ -296,7 +296,7 @@ test "replay's verdict matches a model, for shots that come, cross, vanish and l
   for seed in 0..600 {
     var rng = random.new(seed)
     path = List.filled_by(7, _ => any_point(edit rng))
-    shots = List.filled_by(rng.between(1, 9), i => Shot {
+    shots = List.filled_by(rng.between(3, 12), i => Shot {
       start: any_point(edit rng),
       heading: rng.below(360_000),
       speed: rng.below(if rng.below(2) == 0 { 20_000 } else { 600_000 }),

@@ -4,12 +4,15 @@ import ./geometry { Point }
 import ./number { Frames, NonNegative }
 import ./projectile { Fault, Projectile }
 import ./route { Route }
+import ./stride { Stride }
+import ./track { Track }
 import ./world { Fight, World }
 
 // `speed` is how far the player can move in a frame, and `size` is their radius.
 pub data Player { speed: NonNegative, size: NonNegative }
 
-pub type Mishap = too_fast | off_field | hit(Projectile)
+// `hit` is a touch on the frame itself, and `crossed` is one since the frame before.
+pub type Mishap = too_fast | off_field | hit(Projectile) | crossed(Track)
 
 // The frame on which a replay ended, and what went wrong on it, if anything did.
 pub data Ending { world: World, mishap: Mishap? }
@@ -25,6 +28,7 @@ spec fn is_safe(world: World, player: Player, from: Point, to: Point) -> Bool {
     and every each in world.projectiles {
       squared_distance(each.position, to) > squared(each.size + player.size)
     }
+    and every track in world.tracks { not track.meets(Stride { from, to }, player.size) }
 }
 
 // The world on a frame of a replay.
@@ -47,9 +51,12 @@ fn judge(world: World, player: Player, from: Point, to: Point) -> Mishap? {
 
   if not from.is_within(player.speed, to) { return :too_fast }
   if not to.is_on_field() { return :off_field }
-  :hit(
-    try world.projectiles.first_where(each => each.position.is_within(each.size + player.size, to))
-  )
+  if world.projectiles.first_where(each => each.position.is_within(each.size + player.size, to))
+      is some(shot) {
+    return :hit(shot)
+  }
+
+  :crossed(try world.tracks.first_where(track => track.touches(Stride { from, to }, player.size)))
 }
 
 // Plays until the route ends or something goes wrong. `watch` sees each frame before the last.

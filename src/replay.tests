@@ -9,6 +9,7 @@ fn outcome(body: Str, waypoints: Str) -> Text {
     some(:too_fast) => "too fast"
     some(:off_field) => "off the field"
     some(:hit(_)) => "hit"
+    some(:crossed(_)) => "crossed"
   }
 
   "{what} {ending.world.frame}"
@@ -31,6 +32,19 @@ test "a projectile can hit on the frame that it's launched, but not once it has 
 
 test "a projectile beyond the edge can reach in" {
   expect outcome("launch spark(x: -9, y: 0, size: 8)", "frame 0 at 0,0; frame 1 at 0,0") == "hit 1"
+}
+
+test "a projectile's last move counts, unless it has vanished" {
+  expect outcome("accelerate 1000000000", "frame 0 at 123,210; frame 1 at 123,210") == "crossed 1"
+  expect outcome("accelerate 1000000000", "frame 0 at 123.001,210; frame 1 at 123.001,210")
+    == "survived 1"
+  expect outcome("accelerate 400 vanish", "frame 0 at 120,210; frame 1 at 120,210") == "survived 1"
+}
+
+test "the largest and fastest projectile hits only if it grazes the player" {
+  disc = "launch spark(x: -1000000000, y: -500000000, speed: 1000000000, size: 1000000000)"
+  expect outcome(disc, "frame 0 at 1,0; frame 3 at 1,0") == "crossed 2"
+  expect outcome(disc, "frame 0 at 1.001,0; frame 3 at 1.001,0") == "survived 3"
 }
 
 test "a pattern aims at where the route has the player on that frame" {
