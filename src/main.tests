@@ -316,3 +316,19 @@ test "replay's verdict matches a model, for shots that come, cross, vanish and l
     expect 50 < verdicts.count(verdict => verdict.contains(ending)) < 300
   }
 }
+
+const lost = "warning: this launch is too far past an edge, so it makes nothing"
+
+test "dodge warns of rain that's launched too high to fall" with scenarios {
+  rain =
+    "pattern main \{\n  wait 3\n  forever \{ launch drop(y: -80, speed: 2) }\n}\npattern drop \{}"
+  route = """
+    # This route survives 200 frames. Replay it with these options:
+    # --difficulty 0.5 --seed 1 --speed 2 --size 1
+    frame 0 at 120,210
+    frame 200 at 120,210    # wait for 200 frames
+
+    """
+  expect sparks("dodge fight --frames 200", rain)
+    == CommandResult { stdout: route, stderr: "sparks: fight:3:13: on frame 4: {lost}\n" }
+}
