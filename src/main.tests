@@ -332,3 +332,33 @@ test "dodge warns of rain that's launched too high to fall" with scenarios {
   expect sparks("dodge fight --frames 200", rain)
     == CommandResult { stdout: route, stderr: "sparks: fight:3:13: on frame 4: {lost}\n" }
 }
+
+test "every command warns once of the first lost launch that it meets, however it ends"
+    with scenarios {
+  command = each("run fight --frames 5", "dodge fight --frames 5", "replay fight route")
+  first = each(1..7)
+
+  // On frame 3, one of these runs before the launches and one after. `met` is the last frame on
+  // which the command gets to the launches.
+  (before, after, met) = each(
+    ("", "", 5),
+    ("turn 1 / 0", "", 2),
+    ("", "turn 1 / 0", 3),
+    ("launch main(size: 400)", "", if command.starts_with("run") { 5 } else { 3 }),
+  )
+  launches = "launch p(x: 300) launch p(y: -60.001) launch p(x: 341, size: 100)"
+  script = """
+    pattern main \{ forever \{
+    if frame == 3 \{ {before} }
+    if frame >= {first} \{ {launches} }
+    if frame == 3 \{ {after} }
+    } } pattern p \{}
+    """
+  route = "frame 0 at 120,210\nframe 5 at 120,210"
+
+  // Apart from the warning, it's as if the lost launches weren't there.
+  plain = sparks(command, script.replace(launches, "launch p(x: 300)"), route)
+  warning = if first <= met { "sparks: fight:3:34: on frame {first}: {lost}\n" } else { "" }
+  expect not plain.stderr.contains("warning")
+  expect sparks(command, script, route) == CommandResult { ..plain, stderr: warning + plain.stderr }
+}
