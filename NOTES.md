@@ -5,8 +5,6 @@
 - **Does difficulty scale a script by itself?** We decided that it doesn't. Any number in a script
   can use `difficulty` or `scale(easy, hard)`, so the designer says what gets harder, and by how
   much. Scaling every wait, turn and speed alike would only change the tempo.
-- **Should a launch far beyond the edge be reported?** It makes nothing, with no message. So rain
-  launched at `y: -80` never falls, and `dodge` shows a route that ignores it.
 - **Should `replay` take its options from a route's heading?** It doesn't, so one route can be tried
   against other seeds. But if you forget `--seed 7`, it judges another fight, and doesn't say so.
 - **Is eight-way movement enough for the search?** We decided that it is. A player who moves at other
@@ -49,7 +47,8 @@ Scripts
 - `aim` is down if the player is exactly on the projectile. In a replay, the player moves first.
 - A launch's values, and a parameter's default, are worked out by the launcher. A default can't use
   variables. The child gets copies.
-- A launch beyond its projectile's margin makes nothing and isn't counted, but still draws.
+- A launch beyond its projectile's margin makes nothing and isn't counted, but still draws. Its
+  warning is printed even if a mistake follows on the same frame.
 - A huge projectile can get over a billion pixels from 0. Reading or inheriting that `x` or `y` is a
   mistake, since it isn't a number.
 - A variable lasts to the end of its block. It can't reuse a name that's in scope, or that of a

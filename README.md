@@ -51,7 +51,8 @@ at rest and facing down, with a `size` (a radius) of 2.
 
 On each frame, a projectile runs its script until it waits, and then moves. A new one first does so
 on the frame after its launch. When its script ends it flies on. It's removed once its center is over
-60 pixels past an edge, or over its size if that's more, and a launch out there makes nothing.
+60 pixels past an edge, or over its size if that's more, and a launch out there makes nothing. The
+first such launch that a command meets gets a warning on standard error.
 
 From one frame to the next, the player and each projectile move at the same time, evenly, in straight
 lines. If their discs touch at any moment, it's a hit on the later frame. The move that takes a
@@ -100,6 +101,8 @@ unless the script has a mistake is only tested.
 - The next frame has every survivor and then every new child, in order, and nothing else. A
   projectile is only removed if it vanishes or moves over 60 pixels, and over its size, past an
   edge. So none is dropped while it covers any of the field.
+- A frame on which a launch makes nothing has a record of a lost launch. That the warning is printed,
+  once, with the right line and frame, is only tested.
 - A launch works out its parameters, `x`, `y`, `heading`, `speed` and `size` in that order, and an
   expression goes from left to right. Projectiles act oldest first, and each gets the random
   generator as the one before left it.

@@ -3,12 +3,13 @@ import ./number { Frames }
 import ./replay
 import ./route
 import ./search { Goal }
-import ./world { Fight }
+import ./world { Fight, World }
 
 // `shown` has the text of a route file.
 pub type Answer = shown(Text) | trapped(Frames)
 
-pub fn dodge(fight: Fight, goal: Goal) -> Answer {
+// `watch` sees each frame that the search runs.
+pub fn dodge(fight: Fight, goal: Goal, watch: fn(World)) -> Answer {
   // What's shown starts where the player does, lasts as long as was asked, and is safe throughout.
   claim if succeeds and result is :shown(text) {
     route.parse(text) returns path
@@ -20,7 +21,7 @@ pub fn dodge(fight: Fight, goal: Goal) -> Answer {
   // No route is shown for a pattern that aims.
   claim if succeeds and result is :shown(_) { fight.unaimed_on(goal.frames) is not none }
 
-  text = match search.search(fight, goal) {
+  text = match search.search(fight, goal, watch) {
     :found(proposal) => heading(fight, goal) + proposal.text()
     :trapped(frame) => return :trapped(frame)
   }

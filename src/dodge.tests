@@ -3,7 +3,6 @@ import random
 import ./geometry { Point }
 import ./helpers { boss_doing, fight_of, model_passes_within }
 import ./replay { Player }
-import ./world { World }
 
 const barrage_frames = 14
 
@@ -128,7 +127,7 @@ data Tally { trapped: Int = 0, moved: Int = 0, unfinished: Int = 0 }
 
 fn Tally.compare(edit self, fight: Fight, goal: Goal) {
   prediction = predict(fight, goal)
-  match dodge(fight, goal) {
+  match dodge(fight, goal, _ => {}) {
     :trapped(frame) => {
       expect frame == prediction.last_alive + 1 and frame <= goal.frames
       @trapped += 1
@@ -233,7 +232,7 @@ test "the search matches the model for all 600 frames of a usual search" {
 
 // Returns the last frame that `dodge` keeps the player alive on.
 fn last_survived(fight: Fight, goal: Goal) -> Int {
-  match dodge(fight, goal) {
+  match dodge(fight, goal, _ => {}) {
     :shown(_) => goal.frames
     :trapped(frame) => frame - 1
   }

@@ -7,8 +7,9 @@ import scan
 import system
 import ./compiler
 import ./dodge
+import ./number { Frames }
 import ./options { Dodge, Options, Replay, Run }
-import ./projectile { Fault }
+import ./projectile { Fault, Loss }
 import ./replay { Mishap, Player }
 import ./route { Route }
 import ./search { Goal }
@@ -30,32 +31,50 @@ fn read_route(file: cli.File) -> Route {
   }
 }
 
+// A script's file, for messages about what happens as it runs.
+type Source { name: Text, text: Text, has_warned: Bool = false }
+
+fn Source.message(self, at: Size, frame: Frames, what: Str) -> Text {
+  scan.Position { line, column } = scan.position(@text, at)
+  "{@name}:{line}:{column}: on frame {frame}: {what}"
+}
+
+// Prints one warning at most, however often it's called.
+fn Source.warn_of(edit self, first_loss: Loss?) {
+  loss = first_loss else return
+  if @has_warned { return }
+
+  @has_warned = true
+  warning = "warning: this launch is too far past an edge, so it makes nothing"
+  Log.line("sparks: {system.unquoted_line(@message(loss.at, loss.frame, warning))}")
+}
+
 // Compiles the script and passes its fight to `play`. A mistake in the script, whether it's found
 // now or on some frame, is refused with its line.
-fn with_fight<E>(file: cli.File, options: Options, play: fn(Fight) -> u8 fails Fault | E) -> u8 {
-  source = read_text(file)
-  script = compiler.compile(source) catch e {
-    fail Refusal { message: "{file.text()}:{e.line}:{e.column}: {e.message}" }
+fn with_fight<E>(
+  file: cli.File,
+  options: Options,
+  play: fn(Fight, edit Source) -> u8 fails Fault | E,
+) -> u8 {
+  var source = Source { name: file.text(), text: read_text(file) }
+  script = compiler.compile(source.text) catch e {
+    fail Refusal { message: "{source.name}:{e.line}:{e.column}: {e.message}" }
   }
 
-  play(Fight {
-    script,
-    difficulty: options.difficulty.value,
-    seed: options.seed,
-  }) catch Fault(fault) {
-    scan.Position { line, column } = scan.position(source, fault.at)
-    fail Refusal {
-      message: "{file.text()}:{line}:{column}: on frame {fault.frame}: {fault.problem.message}",
-    }
+  fight = Fight { script, difficulty: options.difficulty.value, seed: options.seed }
+  play(fight, edit source) catch Fault(fault) {
+    source.warn_of(fault.first_loss)
+    fail Refusal { message: source.message(fault.at, fault.frame, fault.problem.message) }
   }
 }
 
 fn print_lines(text: Str) { Console.print(text.trim_suffix("\n")) }
 
-fn run(fight: Fight, options: Run) -> u8 {
+fn run(fight: Fight, edit source: Source, options: Run) -> u8 {
   var world = World.new(fight, options.player), peak = world.projectiles.size, peak_frame = 0
   while world.frame < options.frames {
     world = world.next(fight, options.player)
+    source.warn_of(world.first_loss)
     if world.projectiles.size > peak { (peak, peak_frame) = (world.projectiles.size, world.frame) }
     if world.frame % options.every == 0 and world.frame < options.frames {
       print_lines(options.show.show(world, fight.script, options.player))
@@ -67,7 +86,7 @@ fn run(fight: Fight, options: Run) -> u8 {
   0
 }
 
-fn find_route(fight: Fight, options: Dodge) -> u8 {
+fn find_route(fight: Fight, edit source: Source, options: Dodge) -> u8 {
   goal = Goal {
     player: Player { speed: options.speed.value, size: options.size.value },
     start: options.player,
@@ -75,7 +94,7 @@ fn find_route(fight: Fight, options: Dodge) -> u8 {
     spacing: options.grid,
   }
 
-  match dodge.dodge(fight, goal) {
+  match dodge.dodge(fight, goal, world => source.warn_of(world.first_loss)) {
     :shown(text) => {
       print_lines(text)
       0
@@ -89,14 +108,16 @@ fn find_route(fight: Fight, options: Dodge) -> u8 {
   }
 }
 
-fn play_route(fight: Fight, path: Route, options: Replay) -> u8 {
+fn play_route(fight: Fight, edit source: Source, path: Route, options: Replay) -> u8 {
   player = Player { speed: options.speed.value, size: options.size.value }
   ending = replay.replay(fight, path, player, world => {
+    source.warn_of(world.first_loss)
     if world.frame > 0 and world.frame % options.every == 0 {
       print_lines(options.show.show(world, fight.script, path.position_on(world.frame)))
     }
   })
 
+  source.warn_of(ending.world.first_loss)
   frame = ending.world.frame
   position = path.position_on(frame)
   print_lines(options.show.show(ending.world, fight.script, position))
@@ -111,7 +132,7 @@ fn play_route(fight: Fight, path: Route, options: Replay) -> u8 {
   1
 }
 
-fn describe(mishap: Mishap, fight: Fight, frame: Int) -> Text {
+fn describe(mishap: Mishap, fight: Fight, frame: Frames) -> Text {
   match mishap {
     :too_fast => "moved faster than their speed"
     :off_field => "is off the field"
@@ -125,11 +146,17 @@ fn describe(mishap: Mishap, fight: Fight, frame: Int) -> Text {
 
 fn perform(options: Options) -> u8 {
   match options.command {
-    :run(script, settings) => with_fight(script, options, fight => run(fight, settings))
-    :dodge(script, settings) => with_fight(script, options, fight => find_route(fight, settings))
+    :run(script, settings) =>
+      with_fight(script, options, (fight, edit source) => run(fight, edit source, settings))
+    :dodge(script, settings) =>
+      with_fight(script, options, (fight, edit source) => find_route(fight, edit source, settings))
     :replay(script, route_file, settings) => {
       path = read_route(route_file)
-      with_fight(script, options, fight => play_route(fight, path, settings))
+      with_fight(
+        script,
+        options,
+        (fight, edit source) => play_route(fight, edit source, path, settings),
+      )
     }
   }
 }

@@ -344,7 +344,7 @@ test "every command warns once of the first lost launch that it meets, however i
     ("", "", 5),
     ("turn 1 / 0", "", 2),
     ("", "turn 1 / 0", 3),
-    ("launch main(size: 400)", "", if command.starts_with("run") { 5 } else { 3 }),
+    ("launch p(size: 400)", "", if command.starts_with("run") { 5 } else { 3 }),
   )
   launches = "launch p(x: 300) launch p(y: -60.001) launch p(x: 341, size: 100)"
   script = """

@@ -11,8 +11,13 @@ pub data Conditions { frame: Frames, difficulty: Number, player: Point? }
 
 spec fn Conditions.without_player(self) -> Conditions { Conditions { ..self, player: none } }
 
-// A problem that a running script met. `at` is an offset in its text.
-pub data Fault { problem: Problem, at: Size, frame: Frames }
+// A launch that made nothing, since it was beyond the margin. `at` is an offset in the script's
+// text.
+pub data Loss { at: Size, frame: Frames }
+
+// A problem that a running script met. `first_loss` may be from earlier on the same frame, which no
+// World would ever show.
+pub data Fault { problem: Problem, at: Size, frame: Frames, first_loss: Loss? }
 
 // A turn or an acceleration that's under way. It adds `total` to `start` in equal steps.
 type Ramp { start: Number, total: Int, frames: Frames, done: Frames = 0 } where done < frames
@@ -158,6 +163,8 @@ spec fn children_so_far() -> List<Projectile> {
   launch.calls.filter_map(call => call.result else none)
 }
 
+spec fn has_lost_a_launch() -> Bool { launch returned none }
+
 spec fn ran_vanish() -> Bool { Projectile.perform(action: :vanish) called }
 
 // Runs the script until it waits, and then moves. Returns the projectiles that this one launched.
@@ -166,6 +173,7 @@ pub fn Projectile.act(
   script: Script,
   now: Conditions,
   edit rng: Rng,
+  edit first_loss: Loss?,
 ) -> List<Projectile> {
   claim if succeeds { @age == old @age + 1 and @launched_on == old @launched_on }
 
@@ -188,9 +196,16 @@ pub fn Projectile.act(
     every child in result { child.is_new_on(now.frame) }
   }
 
+  // No launch is lost without a record of it or of an earlier one, even if a fault follows.
+  claim (first_loss is not none) == (old first_loss is not none or has_lost_a_launch())
+  claim if old first_loss is not none { first_loss == old first_loss }
+  claim if fails fault { fault.first_loss == first_loss }
+
   spec empty = now.without_player()
-  spec alone = (old self).after_acting(script, empty, old rng)
-  claim if alone is some(expected) { succeeds and identical((self, result, rng), expected) }
+  spec alone = (old self).after_acting(script, empty, old rng, old first_loss)
+  claim if alone is some(expected) {
+    succeeds and identical((self, result, rng, first_loss), expected)
+  }
 
   @age += 1
   var children = List<Projectile>()
@@ -199,26 +214,42 @@ pub fn Projectile.act(
   while @resumes_on <= now.frame and @next_instruction < code.size and not @has_vanished {
     invariant children == children_so_far()
     invariant @has_vanished == (old @has_vanished or ran_vanish())
+    invariant (first_loss is not none) == (old first_loss is not none or has_lost_a_launch())
+    invariant if old first_loss is not none { first_loss == old first_loss }
     invariant if (old self).is_new_on(now.frame - 1) and code.first() is some(first) {
       Projectile.perform(action: first.action) called
         or @next_instruction == 0 and @resumes_on <= now.frame and not @has_vanished
     }
 
     invariant if alone is not none {
-      identical(self, Projectile.act.given(old self, script, empty, old rng).after(passes).self)
-        and identical(rng, Projectile.act.given(old self, script, empty, old rng).after(passes).rng)
+      identical(
+        self,
+        Projectile.act.given(old self, script, empty, old rng, old first_loss).after(passes).self,
+      )
+        and identical(
+          rng,
+          Projectile.act.given(old self, script, empty, old rng, old first_loss).after(passes).rng,
+        )
         and children
-          == Projectile.act.given(old self, script, empty, old rng).after(passes).children
+          == Projectile.act.given(old self, script, empty, old rng, old first_loss)
+            .after(passes).children
+        and first_loss
+          == Projectile.act.given(old self, script, empty, old rng, old first_loss)
+            .after(passes).first_loss
     }
 
     spec passes += 1
     instruction = code[@next_instruction]
     @next_instruction += 1
     child = @perform(instruction.action, script, now, edit rng) catch problem {
-      fail Fault { problem, at: instruction.at, frame: now.frame }
+      fail Fault { problem, at: instruction.at, frame: now.frame, first_loss }
     }
 
-    if take child is some(launched) { children.push(launched) }
+    if take child is some(launched) {
+      children.push(launched)
+    } else if instruction.action is :launch(_) and first_loss is none {
+      first_loss = Loss { at: instruction.at, frame: now.frame }
+    }
   }
 
   @move()
@@ -375,9 +406,10 @@ pub fn Projectile.after_acting(
   script: Script,
   now: Conditions,
   take rng: Rng,
-) -> (Projectile, List<Projectile>, Rng)? {
-  children = @act(script, now, edit rng) catch _ { return none }
-  (self, children, rng)
+  take first_loss: Loss?,
+) -> (Projectile, List<Projectile>, Rng, Loss?)? {
+  children = @act(script, now, edit rng, edit first_loss) catch _ { return none }
+  (self, children, rng, first_loss)
 }
 
 fn Projectile.after_performing(

@@ -39,26 +39,27 @@ type Search {
 }
 
 // The fight is run with no player, so it fails with a Fault if it aims. One that doesn't aim goes
-// the same way whatever the route, as `replay` claims.
-pub fn search(fight: Fight, goal: Goal) -> Finding {
+// the same way whatever the route, as `replay` claims. `watch` sees each frame that's run, which
+// may be more than once.
+pub fn search(fight: Fight, goal: Goal, watch: fn(World)) -> Finding {
   claim if succeeds and result is :found(_) { fight.unaimed_on(goal.frames) is not none }
   claim if succeeds and result is :trapped(frame) {
     frame <= goal.frames and fight.unaimed_on(frame) is not none
   }
 
-  finding = search_grids(fight, goal, [goal.spacing])
+  finding = search_grids(fight, goal, [goal.spacing], watch)
   :trapped(frame) = finding else return finding
 
   // A move takes whole frames, so short moves can waste much of the player's speed. Longer ones,
   // to every second point, every third and so on, may escape where those can't.
-  match search_grids(fight, goal, coarser_spacings(goal.spacing)) {
+  match search_grids(fight, goal, coarser_spacings(goal.spacing), watch) {
     :found(path) => :found(path)
     :trapped(other) => :trapped(max(frame, other))
   }
 }
 
 // Searches each grid by itself, in one run of the fight. The route is on the first that has one.
-fn search_grids(fight: Fight, goal: Goal, spacings: [Spacing]) -> Finding {
+fn search_grids(fight: Fight, goal: Goal, spacings: [Spacing], watch: fn(World)) -> Finding {
   claim if succeeds and result is :found(_) { fight.unaimed_on(goal.frames) is not none }
   claim if succeeds and result is :trapped(frame) {
     frame <= goal.frames and fight.unaimed_on(frame) is not none
@@ -73,6 +74,7 @@ fn search_grids(fight: Fight, goal: Goal, spacings: [Spacing]) -> Finding {
     invariant fight.unaimed_on(world.frame) is some(expected) and identical(world, expected)
 
     world = world.next(fight, none)
+    watch(world)
     hazards = Hazards.new(world.tracks, goal.player.size)
     for edit each in searches {
       each.set_out()

@@ -10,7 +10,7 @@ fn finding(body: Str, frames: Frames, speed: Int = 2000) -> Text {
     spacing: 6,
   }
 
-  match search(boss_doing(body), goal) {
+  match search(boss_doing(body), goal, _ => {}) {
     :found(path) => path.waypoints.map(each => "{each.frame}: {each.position}").join("; ")
     :trapped(frame) => "trapped on {frame}"
   }
@@ -53,7 +53,7 @@ test "a player who starts on the boss is trapped at once" {
     spacing: 6,
   }
 
-  expect search(fight, goal) == :trapped(0)
+  expect search(fight, goal, _ => {}) == :trapped(0)
 }
 
 test "a pattern is refused once it aims" {

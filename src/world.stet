@@ -3,7 +3,7 @@ import random { Rng }
 import ./expression { Context }
 import ./geometry { Point }
 import ./number { Frames, Number }
-import ./projectile { Conditions, Fault, Projectile }
+import ./projectile { Conditions, Fault, Loss, Projectile }
 import ./script { Script }
 import ./track { Track }
 
@@ -15,6 +15,7 @@ pub type World {
   pub readonly projectiles: List<Projectile>,  // in the order that they were launched
   pub readonly tracks: List<Track>,            // since the frame before, in that order too
   pub readonly launched: Int,                  // how many there have ever been
+  pub readonly first_loss: Loss? = none,       // on this frame or any before
   rng: Rng,
 }
   // A projectile acts once on each frame after the one that launched it, and never on that one.
@@ -47,7 +48,7 @@ pub fn World.new(fight: Fight, player: Point?) -> World uses nothing {
 
   var rng = random.new(fight.seed)
   launched = projectile.launch(fight.script, fight.script.boss, origin, edit rng) catch problem {
-    fail Fault { problem, at: fight.script.boss.at, frame: 0 }
+    fail Fault { problem, at: fight.script.boss.at, frame: 0, first_loss: none }
   }
 
   boss = launched else panic("the boss starts on the field")
@@ -65,12 +66,19 @@ spec data Round {
   moves: List<Track>,
   children: List<Projectile>,
   rng: Rng,
+  first_loss: Loss?,
 }
 
-spec fn round_of(projectiles: [Projectile], script: Script, now: Conditions, rng: Rng) -> Round? {
-  last = projectiles.last() else return Round { actors: [], moves: [], children: [], rng }
-  earlier = try round_of(projectiles[..projectiles.size - 1], script, now, rng)
-  (actor, children, after) = try last.after_acting(script, now, earlier.rng)
+// The round of the oldest `count` projectiles.
+spec fn World.round_of(self, count: Int, script: Script, now: Conditions) -> Round? {
+  if count <= 0 {
+    return Round { actors: [], moves: [], children: [], rng: @rng, first_loss: @first_loss }
+  }
+
+  last = try @projectiles.get(count - 1)
+  earlier = try @round_of(count - 1, script, now)
+  (actor, children, rng, first_loss) =
+    try last.after_acting(script, now, earlier.rng, earlier.first_loss)
   moves = if actor.has_vanished {
     earlier.moves
   } else {
@@ -81,7 +89,8 @@ spec fn round_of(projectiles: [Projectile], script: Script, now: Conditions, rng
     actors: earlier.actors + [actor],
     moves,
     children: earlier.children + children,
-    rng: after,
+    rng,
+    first_loss,
   }
 }
 
@@ -92,15 +101,16 @@ pub fn World.next(take self, fight: Fight, player: Point?) -> World uses nothing
   // The next frame has every survivor and then every child, untouched, and nothing else.
   spec conditions = Conditions { frame: old @frame + 1, difficulty: fight.difficulty, player }
   claim if succeeds {
-    round_of(@projectiles, fight.script, conditions, @rng) is some(round)
+    @round_of(@projectiles.size, fight.script, conditions) is some(round)
       and result.projectiles == round.actors.filter(each => not each.is_gone()) + round.children
       and result.launched == @launched + round.children.size
       and identical(result.rng, round.rng)
+      and result.first_loss == round.first_loss
   }
 
   // It has the track of every move, even one that ends out of play, and then that of every child.
   claim if succeeds {
-    round_of(@projectiles, fight.script, conditions, @rng) is some(round)
+    @round_of(@projectiles.size, fight.script, conditions) is some(round)
       and result.tracks == round.moves + round.children.map(child => track_of(child, none))
   }
 
@@ -110,33 +120,40 @@ pub fn World.next(take self, fight: Fight, player: Point?) -> World uses nothing
   now = Conditions { frame: @frame + 1, difficulty: fight.difficulty, player }
   launched_before = @launched
   var rng = @rng, projectiles = take @projectiles, children = List<Projectile>()
-  var tracks = take @tracks
+  var tracks = take @tracks, first_loss = @first_loss
   tracks.clear()
   for at, edit each in projectiles {
-    invariant round_of((old @projectiles)[..at], fight.script, now, old @rng) is some(round)
-      and identical(round, Round { actors: projectiles[..at], moves: tracks, children, rng })
+    invariant (old self).round_of(at, fight.script, now) is some(round) and identical(round, Round {
+      actors: projectiles[..at],
+      moves: tracks,
+      children,
+      rng,
+      first_loss,
+    })
+
     invariant identical(projectiles[at..], (old @projectiles)[at..])
     invariant if (old self).next(fight, none) returns _ {
       projectiles == World.next.given(old self, fight, none).after(at).projectiles
         and tracks == World.next.given(old self, fight, none).after(at).tracks
         and children == World.next.given(old self, fight, none).after(at).children
         and identical(rng, World.next.given(old self, fight, none).after(at).rng)
+        and first_loss == World.next.given(old self, fight, none).after(at).first_loss
     }
 
     from = each.position
-    children.append(each.act(fight.script, now, edit rng))
+    children.append(each.act(fight.script, now, edit rng, edit first_loss))
     if not each.has_vanished { tracks.push(each.track_from(from)) }
   }
 
-  prove round_of(old @projectiles, fight.script, now, old @rng) is some(round)
-    and identical(round, Round { actors: projectiles, moves: tracks, children, rng })
+  prove (old self).round_of(projectiles.size, fight.script, now) is some(round)
+    and identical(round, Round { actors: projectiles, moves: tracks, children, rng, first_loss })
   launched = launched_before + children.size
   tracks.append(children.map(child => child.track_from(none)))
   spec actors = projectiles
   projectiles.retain(each => not each.is_gone())
   prove projectiles == actors.filter(each => not each.is_gone())
   projectiles.append(children)
-  World { frame: now.frame, projectiles, tracks, launched, rng }
+  World { frame: now.frame, projectiles, tracks, launched, first_loss, rng }
 }
 
 // A frame of the fight when it's run with no player. It's none from the first fault or `aim` on.

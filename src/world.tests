@@ -164,7 +164,13 @@ test "a script aims at where the player is" {
 }
 
 test "a fault has its statement and its frame" {
-  expect speeds("wait 2 wait -0.5", 3) fails Fault { problem: :negative_frames, at: 22, frame: 3 }
+  expect speeds("wait 2 wait -0.5", 3) fails Fault {
+    problem: :negative_frames,
+    at: 22,
+    frame: 3,
+    ..,
+  }
+
   expect speeds("turn 1 over -1", 1) fails Fault { problem: :negative_frames, .. }
   expect speeds("launch spark(size: -1)", 1) fails Fault { problem: :negative_size, .. }
   expect speeds("accelerate 1 accelerate 1000000000 over 9", 1) fails Fault {
