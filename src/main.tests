@@ -362,3 +362,14 @@ test "every command warns once of the first lost launch that it meets, however i
   expect not plain.stderr.contains("warning")
   expect sparks(command, script, route) == CommandResult { ..plain, stderr: warning + plain.stderr }
 }
+
+const too_many = "this launch would make more than 1,000,000 projectiles"
+
+test "a pattern that splits without end is a mistake" with scenarios {
+  set_time_limit(120s)
+  script = "pattern main \{\n  forever \{ launch main }\n}"
+  expect sparks("run fight --frames 21 --every 19 --show counts", script) == CommandResult {
+    ..refused("fight:2:13: on frame 20: {too_many}"),
+    stdout: "frame 19: 524288 alive (main 524288)\n",
+  }
+}
