@@ -23,6 +23,7 @@ pub type World {
   claim every each in @projectiles {
     if each.launched_on == @frame { each.is_new_on(@frame) }
   }
+  claim @projectiles.size <= 1_000_000
 
 // Returns frame 0, on which the boss has been launched and hasn't yet acted.
 pub fn World.new(fight: Fight, player: Point?) -> World uses nothing {
