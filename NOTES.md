@@ -9,8 +9,6 @@
   against other seeds. But if you forget `--seed 7`, it judges another fight, and doesn't say so.
 - **Is eight-way movement enough for the search?** We decided that it is. A player who moves at other
   angles, or turns between points, can survive some fights for which even `--grid 1` finds no route.
-- **Should the population have a cap?** The spec gives none, so there's none. A pattern that splits
-  without end runs until it's interrupted or memory runs out.
 - **Which patterns "aim at the player"?** We decided on those that read `aim` in the frames that are
   searched. A script that only aims at a higher difficulty, or later on, can still be searched.
 
@@ -28,6 +26,7 @@
 7. A fight that doesn't aim goes the same way wherever the player is.
 8. A projectile is in every frame from its launch until it vanishes, or its center is past an edge by
    over 60 pixels and over its size.
+9. No frame has over 1,000,000 projectiles.
 
 ## Other rules
 
@@ -49,6 +48,7 @@ Scripts
   variables. The child gets copies.
 - A launch beyond its projectile's margin makes nothing and isn't counted, but still draws. Its
   warning is printed even if a mistake follows on the same frame.
+- A launch that makes nothing is never over the cap on projectiles.
 - A huge projectile can get over a billion pixels from 0. Reading or inheriting that `x` or `y` is a
   mistake, since it isn't a number.
 - A variable lasts to the end of its block. It can't reuse a name that's in scope, or that of a

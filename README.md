@@ -77,6 +77,9 @@ the frame itself, and then the oldest projectile that touched between frames.
 and for each parameter, the launcher's variable of the same name. If there's no such variable, the
 parameter takes its default.
 
+A launch is a mistake if it would make over 1,000,000 projectiles, counting those that were alive
+when the frame began and those launched since.
+
 Numbers have three decimals, and are stored as whole thousandths. An expression can use:
 
 - `+ - * / %`, `< <= == != >= >`, `and`, `or`, `not` and parentheses
@@ -101,6 +104,7 @@ unless the script has a mistake is only tested.
 - The next frame has every survivor and then every new child, in order, and nothing else. A
   projectile is only removed if it vanishes or moves over 60 pixels, and over its size, past an
   edge. So none is dropped while it covers any of the field.
+- No frame has over 1,000,000 projectiles. That exactly that many are allowed is only tested.
 - A frame on which a launch makes nothing has a record of a lost launch. That the warning is printed,
   once, with the right line and frame, is only tested.
 - A launch works out its parameters, `x`, `y`, `heading`, `speed` and `size` in that order, and an

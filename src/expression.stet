@@ -40,6 +40,7 @@ pub table Problem   | message: Str {
   negative_frames   | "a number of frames is negative"
   negative_size     | "a size is negative"
   backward_range    | "random's first number is above its second"
+  too_many          | "this launch would make more than 1,000,000 projectiles"
   aims_at_no_player | "this aims at the player, and a route can't be searched for a pattern that aims"
 }
 

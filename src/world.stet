@@ -7,6 +7,9 @@ import ./projectile { Conditions, Fault, Loss, Projectile }
 import ./script { Script }
 import ./track { Track }
 
+// This counts those that were alive when a frame began, and those launched since.
+const max_projectiles = 1_000_000
+
 // All that decides how a fight goes, apart from where the player is.
 pub data Fight { script: Script, difficulty: Number, seed: Int }
 
@@ -23,6 +26,8 @@ pub type World {
   claim every each in @projectiles {
     if each.launched_on == @frame { each.is_new_on(@frame) }
   }
+
+  // No script can fill the machine's memory with projectiles.
   claim @projectiles.size <= 1_000_000
 
 // Returns frame 0, on which the boss has been launched and hasn't yet acted.
@@ -78,8 +83,9 @@ spec fn World.round_of(self, count: Int, script: Script, now: Conditions) -> Rou
 
   last = try @projectiles.get(count - 1)
   earlier = try @round_of(count - 1, script, now)
+  room = max(1_000_000 - @projectiles.size - earlier.children.size, 0)
   (actor, children, rng, first_loss) =
-    try last.after_acting(script, now, earlier.rng, earlier.first_loss)
+    try last.after_acting(script, now, room, earlier.rng, earlier.first_loss)
   moves = if actor.has_vanished {
     earlier.moves
   } else {
@@ -119,7 +125,7 @@ pub fn World.next(take self, fight: Fight, player: Point?) -> World uses nothing
   claim if (old self).next(fight, none) returns alone { succeeds and identical(result, alone) }
 
   now = Conditions { frame: @frame + 1, difficulty: fight.difficulty, player }
-  launched_before = @launched
+  (alive, launched_before) = (@projectiles.size, @launched)
   var rng = @rng, projectiles = take @projectiles, children = List<Projectile>()
   var tracks = take @tracks, first_loss = @first_loss
   tracks.clear()
@@ -132,6 +138,7 @@ pub fn World.next(take self, fight: Fight, player: Point?) -> World uses nothing
       first_loss,
     })
 
+    invariant alive + children.size <= max_projectiles
     invariant identical(projectiles[at..], (old @projectiles)[at..])
     invariant if (old self).next(fight, none) returns _ {
       projectiles == World.next.given(old self, fight, none).after(at).projectiles
@@ -142,7 +149,8 @@ pub fn World.next(take self, fight: Fight, player: Point?) -> World uses nothing
     }
 
     from = each.position
-    children.append(each.act(fight.script, now, edit rng, edit first_loss))
+    room = max_projectiles - alive - children.size
+    children.append(each.act(fight.script, now, room, edit rng, edit first_loss))
     if not each.has_vanished { tracks.push(each.track_from(from)) }
   }
 

@@ -157,6 +157,26 @@ test "a projectile can be over a billion pixels out, but its script can't read t
   expect positions(fight_of(source), 3) fails Fault { problem: :out_of_range, frame: 3, .. }
 }
 
+test "the cap counts all that began the frame and all launched since, and allows exactly a million" {
+  set_time_limit(120s)
+
+  // Frame 2 begins with four. One vanishes, one leaves, and the last two share the launches.
+  (last, is_allowed) = each(("", true), ("launch p(y: -61)", true), ("launch p", false))
+  source = """
+    pattern main \{ launch p(speed: 400) launch first launch second wait 1 vanish }
+    pattern first \{ repeat 999990 \{ launch p } }
+    pattern p \{}
+    pattern second \{ repeat 6 \{ launch p } {last} }
+    """
+  fight = fight_of(source)
+  world = World.new(fight, none).next(fight, none)
+  if is_allowed {
+    expect world.next(fight, none).projectiles.size == 999_998
+  } else {
+    expect world.next(fight, none) fails Fault { problem: :too_many, frame: 2, .. }
+  }
+}
+
 test "a script aims at where the player is" {
   fight = boss_doing("turn to aim")
   world = World.new(fight, none).next(fight, Point { x: 20_000, y: 160_000 })

@@ -15,6 +15,18 @@ grep -qx 'frame 60: 200001 alive (main 1, gnat 200000)' out
 "$PROGRAM" dodge swarm --frames 30 > route
 grep -q '^frame 30 at 120,210 ' route
 
+# Each command stops at the cap, whether the projectiles come over many frames or in one.
+printf 'frame 0 at 120,210\nframe 60 at 120,210\n' > still
+for body in 'forever { launch main }' 'repeat 1000000000 { launch main }'; do
+  echo "pattern main { $body }" > flood
+  for command in 'run flood' 'dodge flood' 'replay flood still'; do
+    code=0
+    "$PROGRAM" $command > out 2> err || code=$?
+    [ "$code" = 2 ]
+    grep -q 'more than 1,000,000 projectiles' err
+  done
+done
+
 # Searches with these options, and replays the route with the options that its heading gives.
 dodge_and_replay() {
   script="$examples/$1.sparks"
