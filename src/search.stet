@@ -11,6 +11,10 @@ import ./route { Route, Waypoint }
 import ./stride { Stride }
 import ./world { Fight, World }
 
+// A large or fast projectile is in hundreds of an index's buckets, so one index of a million of
+// them would take gigabytes. The search indexes this many at a time.
+const batch_size = 50_000
+
 pub data Goal { player: Player, start: Point, frames: Frames, spacing: Spacing }
   where start.is_on_field()
 
@@ -75,12 +79,13 @@ fn search_grids(fight: Fight, goal: Goal, spacings: [Spacing], watch: fn(World))
 
     world = world.next(fight, none)
     watch(world)
-    hazards = Hazards.new(world.tracks, goal.player.size)
-    for edit each in searches {
-      each.set_out()
-      each.advance(hazards)
+    for edit each in searches { each.set_out() }
+    for batch in world.tracks.chunks(batch_size) {
+      hazards = Hazards.new(batch, goal.player.size)
+      for edit each in searches { each.drop_hit(hazards) }
     }
 
+    for edit each in searches { each.advance() }
     searches.retain(each => not each.is_trapped())
   }
 
@@ -115,13 +120,11 @@ fn Search.set_out(edit self) {
   }
 }
 
-// Takes every move one frame further, and drops the travelers who are hit.
-fn Search.advance(edit self, hazards: Hazards) {
-  @standing.fill(none)
+// Drops the travelers who would be hit on the next frame of their move.
+fn Search.drop_hit(edit self, hazards: Hazards) {
   for edit wave in @waves {
     (from_x, from_y) = @grid.progress(wave.move, wave.done, wave.duration)
-    wave.done += 1
-    (to_x, to_y) = @grid.progress(wave.move, wave.done, wave.duration)
+    (to_x, to_y) = @grid.progress(wave.move, wave.done + 1, wave.duration)
     wave.travelers.retain(traveler => {
       Point { x, y } = @grid.points[traveler.from]
       not hazards.hits(Stride {
@@ -129,7 +132,14 @@ fn Search.advance(edit self, hazards: Hazards) {
         to: Point { x: x + to_x, y: y + to_y },
       })
     })
+  }
+}
 
+// Takes every move one frame further.
+fn Search.advance(edit self) {
+  @standing.fill(none)
+  for edit wave in @waves {
+    wave.done += 1
     if wave.done < wave.duration { continue }
     for traveler in wave.travelers {
       edit best = @standing[@grid.after(traveler.from, wave.move)]

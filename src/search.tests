@@ -44,6 +44,12 @@ test "a player can't slip between the projectiles of a solid wall" {
   expect finding(wall, 100) == "trapped on 59"
 }
 
+test "a projectile hits from either side of the end of a batch" {
+  harmless = batch_size - each(2, 1)
+  body = "repeat {harmless} \{ launch spark } launch spark(y: 210, size: 9)"
+  expect finding(body, 1) == "trapped on 1"
+}
+
 test "a player who starts on the boss is trapped at once" {
   fight = boss_doing("vanish")
   goal = Goal {
@@ -72,7 +78,8 @@ test "on an empty field, the search reaches every point, and makes every move fr
   var state = Search.new(goal, goal.spacing)
   for _ in 0..goal.frames {
     state.set_out()
-    state.advance(Hazards.new([], goal.player.size))
+    state.drop_hit(Hazards.new([], goal.player.size))
+    state.advance()
   }
 
   // There are 41 points each way. A straight move takes 3 frames, and a diagonal one 5.
