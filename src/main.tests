@@ -373,3 +373,21 @@ test "a pattern that splits without end is a mistake" with scenarios {
     stdout: "frame 19: 524288 alive (main 524288)\n",
   }
 }
+
+const drift = `pattern main { launch p(x: scale(100, 131), y: 210 + random(0, 0.5)) } pattern p {}`
+
+test "replay takes its options from the route's heading, unless they're given" with scenarios {
+  route = """
+    # This route survives 4 frames. Replay it with these options:
+    # --difficulty 1 --seed 7 --speed 3 --size 5
+    frame 0 at 120,210
+    frame 4 at 132,210
+    """
+  expected = """
+    frame 3: 2 alive (main 1, p 1)
+    failed on frame 3: the player at 129,210 was hit by p at 131,210.35
+
+    """
+  expect sparks("replay fight route --size 1 --show counts", drift, route)
+    == CommandResult { exit_code: 1, stdout: expected }
+}
