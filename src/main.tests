@@ -391,3 +391,41 @@ test "replay takes its options from the route's heading, unless they're given" w
   expect sparks("replay fight route --size 1 --show counts", drift, route)
     == CommandResult { exit_code: 1, stdout: expected }
 }
+
+test "a heading acts as options would, and each option that's given wins" with scenarios {
+  set_time_limit(120s)
+
+  // Each of the four changes what's printed.
+  waypoints = "frame 0 at 120,210\nframe 1 at 120,210\nframe 2 at 122.5,210"
+  script = `pattern main { launch p(x: scale(113, 115), y: 210 + random(0, 1)) } pattern p {}`
+  var heading = "#", given = "", effective = ""
+  for (name, usual, unusual) in [
+    ("difficulty", "0.5", "-0.125"),
+    ("seed", "1", "-9223372036854775808"),
+    ("speed", "2", "2.5"),
+    ("size", "1", "6.001"),
+  ] {
+    (written, option) = each((usual, ""), (unusual, ""), (usual, unusual), (unusual, usual))
+    heading.add(" --{name} {written}")
+    if option != "" { given.add(" --{name} {option}") }
+    effective.add(" --{name} {if option == "" { written } else { option }}")
+  }
+
+  expect sparks("replay fight route --show positions{given}", script, "{heading}\n{waypoints}")
+    == sparks("replay fight route --show positions{effective}", script, waypoints)
+}
+
+test "whatever dodge's options, its route survives a replay with none" with scenarios {
+  options = "-d {each(0, 1)} --seed {each(-3, 7)} --speed {each("1.5", "4")} --size {each(0, 2)}"
+  script = `
+    pattern main {
+      let gap = random(90, 150)
+      repeat 61 as i { if abs(4 * i - gap) > 9 { launch p(x: 4 * i, y: 150, speed: scale(1, 2)) } }
+    }
+    pattern p {}
+    `
+  found = sparks("dodge fight --frames 100 {options}", script)
+  expect found.exit_code == 0
+  expect sparks("replay fight route", script, found.stdout).stdout
+    .ends_with("survived to frame 100\n")
+}
