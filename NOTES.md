@@ -5,8 +5,6 @@
 - **Does difficulty scale a script by itself?** We decided that it doesn't. Any number in a script
   can use `difficulty` or `scale(easy, hard)`, so the designer says what gets harder, and by how
   much. Scaling every wait, turn and speed alike would only change the tempo.
-- **Should `replay` take its options from a route's heading?** It doesn't, so one route can be tried
-  against other seeds. But if you forget `--seed 7`, it judges another fight, and doesn't say so.
 - **Is eight-way movement enough for the search?** We decided that it is. A player who moves at other
   angles, or turns between points, can survive some fights for which even `--grid 1` finds no route.
 - **Which patterns "aim at the player"?** We decided on those that read `aim` in the frames that are
@@ -65,6 +63,8 @@ Hits and routes
   only touches at the very end of its move.
 - Between waypoints, a position rounds toward the earlier one, to the thousandth. So a slanting move
   that's written by hand at exactly the player's speed may be too fast on some frame.
+- A heading has its four options in `dodge`'s order and nothing else, but may have extra spaces after
+  `--difficulty`. A mistake in it is reported even if the command line gives all four.
 - The grid passes through the player's start. The player waits on a point, or moves to one of its
   eight neighbors in the fewest whole frames that their speed allows. A route keeps to one grid.
 - The route that's shown is on the finest multiple of the grid that has one. It spends the fewest

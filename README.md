@@ -14,14 +14,16 @@ that the player could survive.
 - `dodge` searches a coarse grid, and prints a route or the first frame that no route survives. It
   refuses a pattern that aims. If its grid has no route, it tries each multiple of it, so `--grid 1`
   finds a route whenever any grid does. Even then, a real player might survive where it finds none.
-- `replay` plays a route, and says whether the player survives. Give it the options in the route's
-  heading. It also takes routes written by hand, and patterns that aim.
+- `replay` plays a route, and says whether the player survives. It takes the difficulty, seed,
+  speed and size from the route's heading, unless you give them. It also takes routes written by
+  hand, and patterns that aim.
 
 Each takes `--seed` and `--difficulty`, and `--help` lists the rest. The exit code is 1 if there's no
 route or a replay fails, and 2 for a mistake in a script, a route or an option.
 
 A route is a list of lines such as `frame 42 at 120,210`, from frame 0 on. The player moves evenly,
-in a straight line, from each to the next.
+in a straight line, from each to the next. Its heading, if it has one, is the first line before those
+that begins `# --difficulty`, as in `# --difficulty 0.5 --seed 1 --speed 2 --size 1`.
 
 ## The language
 
@@ -132,5 +134,5 @@ lasts for all the frames that were asked for.
 - A seed repeats exactly from one version to the next. Tests pin the numbers of seven seeds, which
   part of a script gets each draw, and two long runs. The compiler does check that a frame uses no
   clock, file or outside randomness.
-- Reading scripts and routes, the lines of mistakes, `wait`, `if` and the loops, the other operators
+- Reading scripts, routes and headings, the lines of mistakes, `wait`, `if` and the loops, the other operators
   and the functions, the snapshots and the options.

@@ -3,6 +3,7 @@ import ./number { Frames }
 import ./replay
 import ./route
 import ./search { Goal }
+import ./setup { Setup }
 import ./world { Fight, World }
 
 // `shown` has the text of a route file.
@@ -39,7 +40,13 @@ pub fn dodge(fight: Fight, goal: Goal, watch: fn(World)) -> Answer {
 }
 
 fn heading(fight: Fight, goal: Goal) -> Text {
+  setup = Setup {
+    difficulty: fight.difficulty,
+    seed: fight.seed,
+    speed: goal.player.speed,
+    size: goal.player.size,
+  }
+
   "# This route survives {goal.frames.with_noun("frame")}. Replay it with these options:\n"
-    + "# --difficulty {number.text(fight.difficulty)} --seed {fight.seed}"
-    + " --speed {number.text(goal.player.speed)} --size {number.text(goal.player.size)}\n"
+    + "{setup.heading()}\n"
 }

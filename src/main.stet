@@ -13,6 +13,7 @@ import ./projectile { Fault, Loss }
 import ./replay { Mishap, Player }
 import ./route { Route }
 import ./search { Goal }
+import ./setup { Setup }
 import ./world { Fight, World }
 
 // Input that can't be used, with the message for the user.
@@ -24,9 +25,10 @@ fn read_text(file: cli.File) -> Text {
   text.trim_prefix("\u{feff}")
 }
 
-fn read_route(file: cli.File) -> Route {
+// Returns the route, and the options to play it with unless the command line gives others.
+fn read_route(file: cli.File) -> (Setup, Route) {
   text = read_text(file)
-  route.parse(text) catch e {
+  (setup.from_route(text) else setup.usual, route.parse(text)) catch e {
     fail Refusal { message: "{file.text()}:{e.line}: {e.message}" }
   }
 }
@@ -54,6 +56,7 @@ fn Source.warn_of(edit self, first_loss: Loss?) {
 fn with_fight<E>(
   file: cli.File,
   options: Options,
+  defaults: Setup,
   play: fn(Fight, edit Source) -> u8 fails Fault | E,
 ) -> u8 {
   var source = Source { name: file.text(), text: read_text(file) }
@@ -61,7 +64,12 @@ fn with_fight<E>(
     fail Refusal { message: "{source.name}:{e.line}:{e.column}: {e.message}" }
   }
 
-  fight = Fight { script, difficulty: options.difficulty.value, seed: options.seed }
+  fight = Fight {
+    script,
+    difficulty: options.difficulty?.value else defaults.difficulty,
+    seed: options.seed else defaults.seed,
+  }
+
   play(fight, edit source) catch Fault(fault) {
     source.warn_of(fault.first_loss)
     fail Refusal { message: source.message(fault.at, fault.frame, fault.problem.message) }
@@ -108,8 +116,18 @@ fn find_route(fight: Fight, edit source: Source, options: Dodge) -> u8 {
   }
 }
 
-fn play_route(fight: Fight, edit source: Source, path: Route, options: Replay) -> u8 {
-  player = Player { speed: options.speed.value, size: options.size.value }
+fn play_route(
+  fight: Fight,
+  edit source: Source,
+  path: Route,
+  options: Replay,
+  defaults: Setup,
+) -> u8 {
+  player = Player {
+    speed: options.speed?.value else defaults.speed,
+    size: options.size?.value else defaults.size,
+  }
+
   ending = replay.replay(fight, path, player, world => {
     source.warn_of(world.first_loss)
     if world.frame > 0 and world.frame % options.every == 0 {
@@ -146,17 +164,17 @@ fn describe(mishap: Mishap, fight: Fight, frame: Frames) -> Text {
 
 fn perform(options: Options) -> u8 {
   match options.command {
-    :run(script, settings) =>
-      with_fight(script, options, (fight, edit source) => run(fight, edit source, settings))
-    :dodge(script, settings) =>
-      with_fight(script, options, (fight, edit source) => find_route(fight, edit source, settings))
+    :run(script, settings) => with_fight(script, options, setup.usual, (fight, edit source) => {
+      run(fight, edit source, settings)
+    })
+    :dodge(script, settings) => with_fight(script, options, setup.usual, (fight, edit source) => {
+      find_route(fight, edit source, settings)
+    })
     :replay(script, route_file, settings) => {
-      path = read_route(route_file)
-      with_fight(
-        script,
-        options,
-        (fight, edit source) => play_route(fight, edit source, path, settings),
-      )
+      (defaults, path) = read_route(route_file)
+      with_fight(script, options, defaults, (fight, edit source) => {
+        play_route(fight, edit source, path, settings, defaults)
+      })
     }
   }
 }

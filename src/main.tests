@@ -429,3 +429,11 @@ test "whatever dodge's options, its route survives a replay with none" with scen
   expect sparks("replay fight route", script, found.stdout).stdout
     .ends_with("survived to frame 100\n")
 }
+
+test "a mistake in a heading is refused, even if every option is given" with scenarios {
+  options = each("", "-d 1 --seed 7 --speed 3 --size 5")
+  expect sparks("replay fight route {options}", drift, "\n# --difficulty 1\nframe 0 at 0,0")
+    == refused(
+      "route:2: expected a heading such as `# --difficulty 0.5 --seed 1 --speed 2 --size 1`"
+    )
+}

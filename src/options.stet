@@ -3,12 +3,13 @@ import cli
 import ./geometry { Point }
 import ./grid { Spacing }
 import ./number { Frames, NonNegative, Number }
+import ./setup
 import ./snapshot { View }
 
 // Runs arcade spark patterns, in which every projectile has its own script.
 pub data Options {
-  difficulty: Amount = Amount { value: 500 },  // 0 is easy and 1 is hard
-  seed: Int = 1,                               // the same seed gives the same run
+  difficulty: Amount?,  // 0 is easy and 1 is hard (0.5 by default, or as a route's heading says)
+  seed: Int?,  // the same seed gives the same run (1 by default, or as a route's heading says)
   command: Command,
 }
 
@@ -33,10 +34,10 @@ pub data Dodge {
 } where player.is_on_field(), "--player has to be on the field, from 0,0 to 240,240"
 
 pub data Replay {
-  speed: Length = usual_speed,  // how far the player can move in a frame
-  size: Length = usual_size,    // the player's radius
-  every: Interval = 60,         // print every Nth frame, and the last
-  show: View = :picture,        // what to print of a frame
+  speed: Length?,  // how far the player can move in a frame (2 by default, or as the heading says)
+  size: Length?,  // the player's radius (1 by default, or as the heading says)
+  every: Interval = 60,  // print every Nth frame, and the last
+  show: View = :picture,  // what to print of a frame
 }
 
 pub Options is cli.Cli { difficulty as "-d --difficulty D", command as "COMMAND" }
@@ -55,8 +56,8 @@ Replay is cli.Cli {
 }
 
 const usual_start = Point { x: 120 * number.one, y: 210 * number.one }
-const usual_speed = Length { value: 2 * number.one }
-const usual_size = Length { value: number.one }
+const usual_speed = Length { value: setup.usual.speed }
+const usual_size = Length { value: setup.usual.size }
 
 pub type Interval = Int where it >= 1, "has to be at least 1"
 

@@ -72,7 +72,7 @@ fn direction(from: Point, to: Point) -> Str {
 pub fn parse(text: Str) -> Route {
   var found: Route? = none
   for index, line in text.lines() {
-    content = line.cut('#').0
+    content = without_comment(line)
     if content.is_blank() { continue }
 
     waypoint = parse_waypoint(content)
@@ -89,6 +89,8 @@ pub fn parse(text: Str) -> Route {
 
   found else fail mistake(0, "the route is empty")
 }
+
+pub fn without_comment(line: Str) -> Str { line.cut('#').0 }
 
 fn parse_waypoint(line: Str) -> Waypoint? {
   ["frame", frame, "at", position] = line.words().list() else return none

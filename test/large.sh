@@ -27,13 +27,13 @@ for body in 'forever { launch main }' 'repeat 1000000000 { launch main }'; do
   done
 done
 
-# Searches with these options, and replays the route with the options that its heading gives.
+# Searches with these options, and replays the route, which takes them from its heading.
 dodge_and_replay() {
   script="$examples/$1.sparks"
   frames=$2
   shift 2
   "$PROGRAM" dodge "$script" --frames "$frames" "$@" > route
-  "$PROGRAM" replay "$script" route $(sed -n '2s/^# //p' route) --show counts > out
+  "$PROGRAM" replay "$script" route --show counts > out
   grep -qx "survived to frame $frames" out
 }
 
