@@ -219,9 +219,6 @@ pub fn Projectile.act(
   spec var passes = 0
   while @resumes_on <= now.frame and @next_instruction < code.size and not @has_vanished {
     invariant children == children_so_far() and children.size <= room
-    invariant @has_vanished == (old @has_vanished or ran_vanish())
-    invariant (first_loss is not none) == (old first_loss is not none or has_lost_a_launch())
-    invariant if old first_loss is not none { first_loss == old first_loss }
     invariant if (old self).is_new_on(now.frame - 1) and code.first() is some(first) {
       Projectile.perform(action: first.action) called
         or @next_instruction == 0 and @resumes_on <= now.frame and not @has_vanished

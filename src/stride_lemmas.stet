@@ -34,15 +34,11 @@ proof fn along_axis(part: Int, whole: Int, reach: Int, x: Int, dx: Int) {
   claim then * then >= 0
   claim if then * then <= (whole * reach) * (whole * reach) { is_near_on_axis(reach, x, dx) }
 
-  prove whole * min(x, x + dx) <= then <= whole * max(x, x + dx)
   root_is_at_most(then, whole * reach)
 }
 
 proof fn root_is_at_most(a: Int, b: Int) {
   claim if b >= 0 and a * a <= b * b { -b <= a <= b }
-
-  product_grows(b + 1, b + 1, a, a)
-  product_grows(b + 1, b + 1, -a, -a)
 }
 
 // It's within reach at some instant exactly if it is when it's nearest.
@@ -70,11 +66,6 @@ proof fn nearest_at_start(reach: Int, x: Int, y: Int, dx: Int, dy: Int) {
   claim is_ever_within(reach, x, y, dx, dy) == (x * x + y * y <= reach * reach)
 
   one_instant_is_enough(Instant { part: 0, whole: 1 }, reach, x, y, dx, dy)
-  prove every instant: Instant {
-    if is_within_at(instant, reach, x, y, dx, dy) { x * x + y * y <= reach * reach }
-  } by {
-    recedes(instant.part, instant.whole, reach, x, y, dx, dy)
-  }
 }
 
 // This is the start of the same move, played backward.
@@ -106,7 +97,6 @@ proof fn nearest_between(
   require 0 < approach < travel
   claim is_ever_within(reach, x, y, dx, dy) == (cross * cross <= reach * reach * travel)
 
-  one_instant_is_enough(Instant { part: approach, whole: travel }, reach, x, y, dx, dy)
   off_the_line(approach, travel, reach, x, y, dx, dy)
   prove every instant: Instant {
     if is_within_at(instant, reach, x, y, dx, dy) { cross * cross <= reach * reach * travel }
@@ -125,13 +115,6 @@ proof fn recedes(part: Int, whole: Int, reach: Int, x: Int, y: Int, dx: Int, dy:
   claim if is_within_at(Instant { part, whole }, reach, x, y, dx, dy) {
     x * x + y * y <= reach * reach
   }
-
-  if part >= 0 and whole > 0 {
-    mul_nonnegative(whole * part, x * dx + y * dy)
-    square_is_nonnegative(part * dx)
-    square_is_nonnegative(part * dy)
-    scaling_keeps_order(x * x + y * y, reach * reach, whole * whole)
-  }
 }
 
 // By Pythagoras, its squared distance is the line's, plus the square of how far it is along the
@@ -149,10 +132,11 @@ proof fn off_the_line(part: Int, whole: Int, reach: Int, x: Int, y: Int, dx: Int
 
   (then_x, then_y) = (whole * x + part * dx, whole * y + part * dy)
   distance = then_x * then_x + then_y * then_y
+
+  // The prover can find this by itself, but it's why the claims hold.
   prove distance * travel == cross * cross * (whole * whole) + along * along
   square_is_nonnegative(along)
   scaling_keeps_order(distance, (whole * reach) * (whole * reach), travel)
-  scaling_keeps_order(cross * cross, reach * reach * travel, whole * whole)
 }
 
 proof fn square_is_nonnegative(a: Int) { claim a * a >= 0 }
