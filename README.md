@@ -22,8 +22,10 @@ Each takes `--seed` and `--difficulty`, and `--help` lists the rest. The exit co
 route or a replay fails, and 2 for a mistake in a script, a route or an option.
 
 A route is a list of lines such as `frame 42 at 120,210`, from frame 0 on. The player moves evenly,
-in a straight line, from each to the next. Its heading, if it has one, is the first line before those
-that begins `# --difficulty`, as in `# --difficulty 0.5 --seed 1 --speed 2 --size 1`.
+in a straight line, from each to the next. The first line that begins `# --difficulty` is its
+heading, if it comes before those. It has to be in the form that `dodge` writes:
+
+    # --difficulty 0.5 --seed 1 --speed 2 --size 1
 
 ## The language
 
@@ -120,7 +122,7 @@ unless the script has a mistake is only tested.
   that turn a heading and a speed into a move are only tested.
 - `+ - * /` give the exact answer, rounded toward 0 to three decimals, or a mistake if it doesn't fit.
 - The search's index of a frame's projectiles reports a hit exactly if one touches the player at
-  some moment of their move.
+  some moment of their move. That the search asks it about the right moves is only tested.
 
 **Checked on every call.** Before `dodge` shows a route, it reads its own text back and replays it.
 It's proved that no route is shown unless it passes that replay, starts where the player does, and
@@ -134,5 +136,5 @@ lasts for all the frames that were asked for.
 - A seed repeats exactly from one version to the next. Tests pin the numbers of seven seeds, which
   part of a script gets each draw, and two long runs. The compiler does check that a frame uses no
   clock, file or outside randomness.
-- Reading scripts, routes and headings, the lines of mistakes, `wait`, `if` and the loops, the other operators
-  and the functions, the snapshots and the options.
+- Reading scripts, routes and headings, the lines of mistakes, `wait`, `if` and the loops, the other
+  operators and the functions, the snapshots and the options.

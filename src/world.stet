@@ -27,7 +27,7 @@ pub type World {
     if each.launched_on == @frame { each.is_new_on(@frame) }
   }
 
-  // No script can fill the machine's memory with projectiles.
+  // No script can multiply its projectiles without end.
   claim @projectiles.size <= 1_000_000
 
 // Returns frame 0, on which the boss has been launched and hasn't yet acted.
