@@ -9,6 +9,8 @@
   angles, or turns between points, can survive some fights for which even `--grid 1` finds no route.
 - **Which patterns "aim at the player"?** We decided on those that read `aim` in the frames that are
   searched. A script that only aims at a higher difficulty, or later on, can still be searched.
+- **Is a draw that changes nothing still a draw?** We decided that it is, so a survey gives such a
+  fight a line for each seed. On the frame that aims, only the draws before the `aim` count.
 
 ## Rules that must always hold
 
@@ -25,6 +27,10 @@
 8. A projectile is in every frame from its launch until it vanishes, or its center is past an edge by
    over 60 pixels and over its size.
 9. No frame has over 1,000,000 projectiles.
+10. Where a survey or `--roomiest` reports room R, there's a route within the player's speed that
+    stays more than R pixels clear of every projectile at every moment. `--roomiest` shows one.
+11. Each line of a survey agrees with `dodge` on that fight alone, whatever was surveyed before it.
+12. A line that says `any seed` is true of every seed.
 
 ## Other rules
 
@@ -70,6 +76,13 @@ Hits and routes
 - The route that's shown is on the finest multiple of the grid that has one. It spends the fewest
   frames moving, of those that end on a point. If there are none, it ends in the middle of a move.
 - The search stops at the first frame that no route survives, so it doesn't see a later mistake or aim.
+
+Surveys
+- `--seeds` needs both ends, so one seed is `3..3`. A difficulty that's listed twice is surveyed twice.
+- A fight that draws nothing gets its `any seed` line even if only one seed was asked for. Its
+  warning, its mistake and its summary name the lowest seed that was asked for.
+- A lost launch is warned of even if the fight goes on to aim on the same frame.
+- The tightest frame is 0 if one pixel more would touch the boss at the start.
 
 Snapshots
 - A character is 4 by 8 pixels, and marks a projectile's center, whatever its size. The player hides
