@@ -14,6 +14,7 @@ that the player could survive.
 - `dodge` searches a coarse grid, and prints a route or the first frame that no route survives. It
   refuses a pattern that aims. If its grid has no route, it tries each multiple of it, so `--grid 1`
   finds a route whenever any grid does. Even then, a real player might survive where it finds none.
+  With `--roomiest` it shows the route that leaves the most room, and says how much that is.
 - `replay` plays a route, and says whether the player survives. It takes the difficulty, seed,
   speed and size from the route's heading, unless you give them. It also takes routes written by
   hand, and patterns that aim.
@@ -26,6 +27,16 @@ in a straight line, from each to the next. The first line that begins `# --diffi
 heading, if it comes before those. It has to be in the form that `dodge` writes:
 
     # --difficulty 0.5 --seed 1 --speed 2 --size 1
+
+## Room
+
+A fight's **room** is the most whole pixels, up to 20, that can be added to the player's size with
+`dodge` still finding a route. The **tightest** frame is the one that `dodge` says no route survives
+with one pixel more.
+
+`dodge --roomiest` shows the route that `dodge` would with the room added. Its heading gives the
+player's own size, and is followed by a line such as `# room 4, tightest on frame 121` or
+`# room 20 or more`. With no route, or a pattern that aims, it answers as plain `dodge` does.
 
 ## The language
 

@@ -1,6 +1,7 @@
 // Turns what the search finds into the text that's shown, and replays that text before it's shown.
 import ./number { Frames }
 import ./replay
+import ./room { Room }
 import ./route
 import ./search { Goal }
 import ./setup { Setup }
@@ -8,6 +9,7 @@ import ./world { Fight, World }
 
 // `shown` has the text of a route file.
 pub type Answer = shown(Text) | trapped(Frames)
+pub type Roomiest = shown(Text, Room) | trapped(Frames)
 
 // `watch` sees each frame that the search runs.
 pub fn dodge(fight: Fight, goal: Goal, watch: fn(World)) -> Answer {
@@ -27,6 +29,24 @@ pub fn dodge(fight: Fight, goal: Goal, watch: fn(World)) -> Answer {
     :trapped(frame) => return :trapped(frame)
   }
 
+  check(text, fight, goal)
+  :shown(text)
+}
+
+// Shows the route that `dodge` would for a player who's larger by the room.
+pub fn roomiest(fight: Fight, goal: Goal, watch: fn(World)) -> Roomiest {
+  match room.measure(fight, goal, watch) {
+    :found(proposal, spare) => {
+      text = heading(fight, goal) + "# {spare}\n" + proposal.text()
+      check(text, fight, room.widened(goal, spare.pixels))
+      :shown(text, spare)
+    }
+    :trapped(frame) => :trapped(frame)
+  }
+}
+
+// Panics unless the text is a route that meets the goal.
+fn check(text: Str, fight: Fight, goal: Goal) {
   path = route.parse(text) catch _ { panic("the search's route can't be read back") }
   if path.position_on(0) != goal.start or path.last_frame() != goal.frames {
     panic("the search's route has the wrong start or length")
@@ -35,8 +55,6 @@ pub fn dodge(fight: Fight, goal: Goal, watch: fn(World)) -> Answer {
   if replay.replay(fight, path, goal.player, _ => {}).mishap is not none {
     panic("the search's route doesn't survive its replay")
   }
-
-  :shown(text)
 }
 
 fn heading(fight: Fight, goal: Goal) -> Text {

@@ -260,3 +260,40 @@ test "a grid keeps the player alive as long as any coarser grid whose points it 
 
   expect 50 < escapes < 450  // Both endings have to be common.
 }
+
+fn larger_by(pixels: Int, goal: Goal) -> Goal {
+  Goal { ..goal, player: Player { ..goal.player, size: goal.player.size + 1000 * pixels } }
+}
+
+// This asks `dodge` about every size, so it doesn't suppose that a smaller player does better.
+test "the room is the most pixels that dodge has a route for, and that route is shown" {
+  set_time_limit(120s)
+  var rooms = Set<Int>()
+  for seed in 0..300 {
+    var rng = random.new(seed)
+    fight = barrage(edit rng)
+    goal = Goal {
+      player: Player { speed: rng.between(2000, 20_000), size: rng.between(0, 8000) },
+      start: Point { x: rng.between(0, 240_000), y: rng.between(0, 240_000) },
+      frames: barrage_frames,
+      spacing: rng.between(25, 80),
+    }
+
+    answers = List.filled_by(21, pixels => dodge(fight, larger_by(pixels, goal), _ => {}))
+    found = roomiest(fight, goal, _ => {})
+    if answers[0] is :trapped(frame) {
+      expect found == :trapped(frame)
+      continue
+    }
+
+    pixels = answers.find_last_where(answer => answer is :shown(_)) else panic("0 has a route")
+    tightest = if answers.get(pixels + 1) is some(:trapped(frame)) { some(frame) } else { none }
+    :shown(text, spare) = found else panic("dodge has a route")
+    expect spare == Room { pixels, tightest }
+    expect answers[0] is :shown(own) and text.lines()[..2] == own.lines()[..2]
+    expect answers[pixels] is :shown(widest) and text.lines()[3..] == widest.lines()[2..]
+    rooms.add(pixels)
+  }
+
+  expect rooms.size == 21
+}

@@ -6,7 +6,7 @@ import io
 import scan
 import system
 import ./compiler
-import ./dodge
+import ./dodge { Answer }
 import ./number { Frames }
 import ./options { Dodge, Options, Replay, Run }
 import ./projectile { Fault, Loss }
@@ -102,7 +102,16 @@ fn find_route(fight: Fight, edit source: Source, options: Dodge) -> u8 {
     spacing: options.grid,
   }
 
-  match dodge.dodge(fight, goal, world => source.warn_of(world.first_loss)) {
+  answer: Answer = if options.roomiest {
+    match dodge.roomiest(fight, goal, world => source.warn_of(world.first_loss)) {
+      :shown(text, _) => :shown(text)
+      :trapped(frame) => :trapped(frame)
+    }
+  } else {
+    dodge.dodge(fight, goal, world => source.warn_of(world.first_loss))
+  }
+
+  match answer {
     :shown(text) => {
       print_lines(text)
       0

@@ -437,3 +437,42 @@ test "a mistake in a heading is refused, even if every option is given" with sce
       "route:2: expected a heading such as `# --difficulty 0.5 --seed 1 --speed 2 --size 1`"
     )
 }
+
+test "dodge --roomiest shows the route with the most room, under the player's own size"
+    with scenarios {
+  post = `pattern main { launch p(x: 126, y: 210) } pattern p {}`
+  route = """
+    # This route survives 1 frame. Replay it with these options:
+    # --difficulty 0.5 --seed 1 --speed 6 --size 1.5
+    # room 8, tightest on frame 1
+    frame 0 at 120,210
+    frame 1 at 114,210      # left for 1 frame
+
+    """
+  expect sparks("dodge fight --roomiest --frames 1 --speed 6 --size 1.5", post)
+    == CommandResult { stdout: route }
+  expect sparks("replay fight route{each("", " --size 9.5")}", post, route).exit_code == 0
+}
+
+// The player can't move, and touches the boss if they're 25 pixels larger than at size 0.
+test "room is whole pixels from 0 to 20, and touching leaves none" with scenarios {
+  (size, room) = each(
+    ("4.999", "room 20 or more"),
+    ("5", "room 19, tightest on frame 0"),
+    ("23.999", "room 1, tightest on frame 0"),
+    ("24", "room 0, tightest on frame 0"),
+  )
+  command = "dodge fight --roomiest --frames 3 --player 120,87 --speed 0 --size {size}"
+  expect sparks(command, `pattern main {}`).stdout.lines()[2] == "# {room}"
+}
+
+test "with no route to show, --roomiest answers as plain dodge does" with scenarios {
+  (script, options) = each(
+    (blast, "--size 4"),
+    (blast, "--size 1000000000"),
+    (`pattern main { wait 3 launch main(x: -99) turn to aim }`, "--size 1"),
+    (`pattern main { launch main(x: -99) wait 3 turn 1 / 0 }`, "--size 1"),
+  )
+  plain = sparks("dodge fight {options}", script)
+  expect plain.exit_code != 0 and sparks("dodge fight --roomiest {options}", script) == plain
+}

@@ -15,7 +15,7 @@ pub data Options {
 
 pub type Command =
   | run(script: cli.File, Run)                         // print snapshots and population counts
-  | dodge(script: cli.File, Dodge)                     // search for a route that survives
+  | dodge(script: cli.File, Dodge)                     // search for a route, or the --roomiest
   | replay(script: cli.File, route: cli.File, Replay)  // play a route, and say if it survives
 
 pub data Run {
@@ -31,6 +31,7 @@ pub data Dodge {
   speed: Length = usual_speed,  // how far the player can move in a frame
   size: Length = usual_size,    // the player's radius
   grid: Spacing = 6,            // the distance between the grid's points
+  roomiest: Bool,               // show the route that leaves the most room, up to 20 pixels
 } where player.is_on_field(), "--player has to be on the field, from 0,0 to 240,240"
 
 pub data Replay {

@@ -1,0 +1,49 @@
+// How much larger the player could be, and still have a route.
+import ./number { Frames }
+import ./replay { Player }
+import ./route { Route }
+import ./search { Goal }
+import ./world { Fight, World }
+
+pub const most = 20
+pub type Pixels = Int where 0 <= it <= most
+
+// `tightest` is the first frame that no route survives with one pixel more. At the most, it's none.
+pub data Room { pixels: Pixels, tightest: Frames? }
+
+pub Room is Shown {
+  fn text(self) -> Text {
+    frame = @tightest else return "room {@pixels} or more"
+    "room {@pixels}, tightest on frame {frame}"
+  }
+}
+
+// `found` has the search's route for a player who's larger by the room.
+pub type Finding = found(Route, Room) | trapped(Frames)
+
+// Returns the same goal for a player who's larger by these pixels.
+pub fn widened(goal: Goal, pixels: Pixels) -> Goal {
+  Goal { ..goal, player: Player { ..goal.player, size: goal.player.size + pixels * number.one } }
+}
+
+// `watch` sees the frames of the search at the player's own size. No other search gets further.
+pub fn measure(fight: Fight, goal: Goal, watch: fn(World)) -> Finding {
+  // This has to come first. A player who gets past it is clear of the boss, so is small enough to
+  // widen, and the fight has no fault for a later search to meet.
+  var best = match search.search(fight, goal, watch) {
+    :found(path) => path
+    :trapped(frame) => return :trapped(frame)
+  }
+
+  // A route for one size also suits any smaller one, so each search can halve the range.
+  var enough = 0, too_much = most + 1, tightest: Frames? = none
+  while enough + 1 < too_much {
+    pixels = (enough + too_much) / 2
+    match search.search(fight, widened(goal, pixels), _ => {}) {
+      :found(path) => (enough, best) = (pixels, path)
+      :trapped(frame) => (too_much, tightest) = (pixels, frame)
+    }
+  }
+
+  :found(best, Room { pixels: enough, tightest })
+}
