@@ -8,6 +8,7 @@ that the player could survive.
     tmp/sparks run examples/spirals.sparks --difficulty 1 --frames 300
     tmp/sparks dodge examples/pinwheel.sparks > tmp/route.txt
     tmp/sparks replay examples/pinwheel.sparks tmp/route.txt
+    tmp/sparks survey examples/curtains.sparks --need 2
 
 - `run` prints every 60th frame, with the player as `@`. `--show counts` leaves out the picture, and
   `--show positions` lists each projectile exactly.
@@ -18,9 +19,10 @@ that the player could survive.
 - `replay` plays a route, and says whether the player survives. It takes the difficulty, seed,
   speed and size from the route's heading, unless you give them. It also takes routes written by
   hand, and patterns that aim.
+- `survey` says how much room a fight leaves, for many difficulties and seeds.
 
 Each takes `--seed` and `--difficulty`, and `--help` lists the rest. The exit code is 1 if there's no
-route or a replay fails, and 2 for a mistake in a script, a route or an option.
+route, or a replay or a surveyed fight fails, and 2 for a mistake in a script, a route or an option.
 
 A route is a list of lines such as `frame 42 at 120,210`, from frame 0 on. The player moves evenly,
 in a straight line, from each to the next. The first line that begins `# --difficulty` is its
@@ -37,6 +39,29 @@ with one pixel more.
 `dodge --roomiest` shows the route that `dodge` would with the room added. Its heading gives the
 player's own size, and is followed by a line such as `# room 4, tightest on frame 121` or
 `# room 20 or more`. With no route, or a pattern that aims, it answers as plain `dodge` does.
+
+`survey` takes `dodge`'s `--frames`, `--player`, `--speed`, `--size` and `--grid`, and these:
+
+| Option | Default | What it says |
+|-|-|-|
+| `--difficulties` | `0,0.5,1` | One or more, surveyed in that order |
+| `--seeds` | `1..10` | Upward, with both ends included, and 1,000 at most. They may be negative |
+| `--need` | `0` | The room that a fight needs to pass, from 0 to 20 |
+
+`--difficulty` or `--seed` surveys that one alone, and can't be given with its plural. For each
+difficulty, it prints a line for each seed as soon as it's known, and then a summary:
+
+    difficulty 1, seed 1: room 4, tightest on frame 121
+    difficulty 1, seed 2: no route survives frame 237
+    difficulty 1, seed 3: room 20 or more
+    difficulty 1, seed 4: aims on frame 47
+    difficulty 1: passed 2 of 4, worst seed 2
+
+- "No route" and "aims" are what `dodge` meets at the player's own size, and neither passes.
+- No route is worst, then aiming, then the least room. Between two with no route, or two that aim,
+  the earlier frame is worse. Other ties go to the lowest seed.
+- Any other mistake in the script stops the survey. If it's met on a frame, its message ends with the
+  fight, as in `(difficulty 2, seed 3)`. So does the warning of a lost launch, which comes once at most.
 
 ## The language
 

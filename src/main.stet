@@ -4,16 +4,18 @@
 import cli
 import io
 import scan
-import system
+import system { Stdout }
 import ./compiler
 import ./dodge { Answer }
 import ./number { Frames }
-import ./options { Dodge, Options, Replay, Run }
+import ./options { Dodge, Options, Replay, Run, Search, Seeds, Survey }
 import ./projectile { Fault, Loss }
 import ./replay { Mishap, Player }
+import ./room { Pixels }
 import ./route { Route }
 import ./search { Goal }
 import ./setup { Setup }
+import ./survey { Entry }
 import ./world { Fight, World }
 
 // Input that can't be used, with the message for the user.
@@ -33,12 +35,13 @@ fn read_route(file: cli.File) -> (Setup, Route) {
   }
 }
 
-// A script's file, for messages about what happens as it runs.
-type Source { name: Text, text: Text, has_warned: Bool = false }
+// A script's file, for messages about what happens as it runs. Each ends with `label`, by which a
+// survey names the fight that it's on.
+type Source { name: Text, text: Text, label: Text = "", has_warned: Bool = false }
 
 fn Source.message(self, at: Size, frame: Frames, what: Str) -> Text {
   scan.Position { line, column } = scan.position(@text, at)
-  "{@name}:{line}:{column}: on frame {frame}: {what}"
+  "{@name}:{line}:{column}: on frame {frame}: {what}{@label}"
 }
 
 // Prints one warning at most, however often it's called.
@@ -94,14 +97,16 @@ fn run(fight: Fight, edit source: Source, options: Run) -> u8 {
   0
 }
 
-fn find_route(fight: Fight, edit source: Source, options: Dodge) -> u8 {
-  goal = Goal {
+fn goal_of(options: Search) -> Goal {
+  Goal {
     player: Player { speed: options.speed.value, size: options.size.value },
     start: options.player,
     frames: options.frames,
     spacing: options.grid,
   }
+}
 
+fn find_route(fight: Fight, edit source: Source, goal: Goal, options: Dodge) -> u8 {
   answer: Answer = if options.roomiest {
     match dodge.roomiest(fight, goal, world => source.warn_of(world.first_loss)) {
       :shown(text, _) => :shown(text)
@@ -123,6 +128,38 @@ fn find_route(fight: Fight, edit source: Source, options: Dodge) -> u8 {
       1
     }
   }
+}
+
+// A survey can take a long time, so its lines don't wait in a buffer.
+fn print_now(line: Str) {
+  Console.print(line)
+  _ = Stdout.flush()
+}
+
+// Surveys the seeds at the fight's difficulty. Returns whether they all passed.
+fn survey_seeds(fight: Fight, edit source: Source, goal: Goal, seeds: Seeds, need: Pixels) -> Bool {
+  difficulty = "difficulty {number.text(fight.difficulty)}"
+  var entries = List<Entry>()
+  for seed in seeds.first..=seeds.last {
+    source.label = " ({difficulty}, seed {seed})"
+    verdict = survey.judge(Fight { ..fight, seed }, goal, loss => source.warn_of(loss))
+    print_now("{difficulty}, seed {seed}: {verdict}")
+    entries.push(Entry { seed, verdict })
+  }
+
+  summary = survey.summarize(entries, need)
+  print_now("{difficulty}: {summary}")
+  summary.passed == summary.total
+}
+
+fn survey_all(fight: Fight, edit source: Source, goal: Goal, options: Options, plan: Survey) -> u8 {
+  var code: u8 = 0
+  for difficulty in plan.difficulties_with(options) {
+    each = Fight { ..fight, difficulty }
+    if not survey_seeds(each, edit source, goal, plan.seeds_with(options), plan.need) { code = 1 }
+  }
+
+  code
 }
 
 fn play_route(
@@ -176,9 +213,16 @@ fn perform(options: Options) -> u8 {
     :run(script, settings) => with_fight(script, options, setup.usual, (fight, edit source) => {
       run(fight, edit source, settings)
     })
-    :dodge(script, settings) => with_fight(script, options, setup.usual, (fight, edit source) => {
-      find_route(fight, edit source, settings)
-    })
+    :dodge(script, searched, settings) => {
+      with_fight(script, options, setup.usual, (fight, edit source) => {
+        find_route(fight, edit source, goal_of(searched), settings)
+      })
+    }
+    :survey(script, searched, settings) => {
+      with_fight(script, options, setup.usual, (fight, edit source) => {
+        survey_all(fight, edit source, goal_of(searched), options, settings)
+      })
+    }
     :replay(script, route_file, settings) => {
       (defaults, path) = read_route(route_file)
       with_fight(script, options, defaults, (fight, edit source) => {

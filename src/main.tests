@@ -476,3 +476,140 @@ test "with no route to show, --roomiest answers as plain dodge does" with scenar
   plain = sparks("dodge fight {options}", script)
   expect plain.exit_code != 0 and sparks("dodge fight --roomiest {options}", script) == plain
 }
+
+test "survey gives each seed's room, for each difficulty in the order given" with scenarios {
+  gate = `
+    pattern main {
+      let gap = random(60, 180)
+      repeat 61 as i {
+        if abs(4 * i - gap) > scale(16, 6) { launch brick(x: 4 * i, y: 150, speed: 6) }
+      }
+    }
+    pattern brick {}
+    `
+  expected = """
+    difficulty 1, seed 1: room 4, tightest on frame 15
+    difficulty 1, seed 2: room 3, tightest on frame 15
+    difficulty 1, seed 3: room 4, tightest on frame 15
+    difficulty 1, seed 4: room 4, tightest on frame 15
+    difficulty 1, seed 5: room 4, tightest on frame 15
+    difficulty 1: passed 4 of 5, worst seed 2
+    difficulty 0.25, seed 1: room 12, tightest on frame 15
+    difficulty 0.25, seed 2: room 10, tightest on frame 14
+    difficulty 0.25, seed 3: room 12, tightest on frame 15
+    difficulty 0.25, seed 4: room 11, tightest on frame 15
+    difficulty 0.25, seed 5: room 12, tightest on frame 15
+    difficulty 0.25: passed 5 of 5, worst seed 2
+
+    """
+  options = "--difficulties 1,0.250 --seeds 1..5 --need 4 --frames 16 --speed 4 --grid 12"
+  expect sparks("survey fight {options}", gate) == CommandResult { exit_code: 1, stdout: expected }
+}
+
+test "survey carries on past a fight that aims or has no route" with scenarios {
+  moody = `
+    pattern main {
+      let mood = random(0, 3)
+      wait random(1, 6)
+      if mood < 1 { turn to aim }
+      wait 6
+      if mood < difficulty { launch p(y: 210) }
+    }
+    pattern p {}
+    `
+  expected = """
+    difficulty 0, seed -2: room 20 or more
+    difficulty 0, seed -1: room 20 or more
+    difficulty 0, seed 0: room 20 or more
+    difficulty 0, seed 1: room 20 or more
+    difficulty 0, seed 2: aims on frame 5
+    difficulty 0, seed 3: room 20 or more
+    difficulty 0: passed 5 of 6, worst seed 2
+    difficulty 2, seed -2: no route survives frame 12
+    difficulty 2, seed -1: no route survives frame 11
+    difficulty 2, seed 0: no route survives frame 11
+    difficulty 2, seed 1: room 20 or more
+    difficulty 2, seed 2: aims on frame 5
+    difficulty 2, seed 3: room 20 or more
+    difficulty 2: passed 2 of 6, worst seed -1
+
+    """
+  expect sparks("survey fight --difficulties 0,2 --seeds=-2..3 --frames 15 --speed 0", moody)
+    == CommandResult { exit_code: 1, stdout: expected }
+}
+
+test "-d and --seed survey one fight, and its warning names it" with scenarios {
+  rain = `pattern main { forever { launch drop(y: random(-90, -80), speed: 2) } } pattern drop {}`
+  expected = """
+    difficulty 0.75, seed 7: room 20 or more
+    difficulty 0.75: passed 1 of 1, worst seed 7
+
+    """
+  expect sparks("survey fight -d 0.75 --seed 7 --need 20 --frames 5", rain) == CommandResult {
+    stdout: expected,
+    stderr: "sparks: fight:1:26: on frame 1: {lost} (difficulty 0.75, seed 7)\n",
+  }
+}
+
+// Of the seeds from 1 on, 2 is the first whose first draw is in the bottom third.
+test "a survey warns once, even of a launch on a frame that aims" with scenarios {
+  script = `pattern main { if random(0, 3) < difficulty { launch main(x: -99) turn to aim } }`
+  expect sparks("survey fight --difficulties 0,1,3 --frames 1", script).stderr
+    == "sparks: fight:1:47: on frame 1: {lost} (difficulty 1, seed 2)\n"
+}
+
+test "a mistake stops a survey and names its fight, and the lines so far stay" with scenarios {
+  script = `pattern main { if random(0, 3) < 1 { launch main(x: -99) turn 1 / 0 } }`
+  expect sparks("survey fight --frames 1", script) == CommandResult {
+    exit_code: 2,
+    stdout: "difficulty 0, seed 1: room 20 or more\n",
+    stderr: "sparks: fight:1:38: on frame 1: {lost} (difficulty 0, seed 2)\n"
+      + "sparks: fight:1:58: on frame 1: division by zero (difficulty 0, seed 2)\n",
+  }
+
+  expect sparks("survey fight", `pattern main { wait for }`)
+    == refused("fight:1:21: unknown name `for`")
+}
+
+test "a survey can have 1,000 seeds, at either end of their range" with scenarios {
+  first = each(Int.min_value(), -500, Int.max_value() - 999)
+  script = `pattern main(start = random(0, 1)) {}`
+  result = sparks("survey fight -d 1 --seeds {first}..{first + 999} --frames 0 --grid 240", script)
+  expect result.exit_code == 0 and result.stdout.lines().size == 1001
+  expect result.stdout.ends_with("passed 1000 of 1000, worst seed {first}\n")
+}
+
+test "survey refuses a bad value, and names its option" with scenarios {
+  option = each(
+    "--seeds 2..1",
+    "--seeds 0..1000",
+    "--seeds -9223372036854775808..9223372036854775807",
+    "--seeds 9223372036854775807..-9223372036854775808",
+    "--seeds 3",
+    "--seeds 1..",
+    "--seeds 1...3",
+    "--seeds 1..2..3",
+    "--seeds 1..2.5",
+    "--difficulties 0,",
+    "--difficulties 0,,1",
+    "--difficulties 0.0001",
+    "--difficulties hard",
+    "--need -1",
+    "--need 21",
+    "--need 1.5",
+    "--grid 0",
+    "--player 0,-1",
+  )
+  result = sparks("survey fight {option}", blast)
+  expect result.exit_code == 2 and result.stdout == "" and result.stderr.contains(option.cut(' ').0)
+}
+
+test "survey refuses an option with its plural, and names both" with scenarios {
+  (command, names) = each(
+    ("survey fight --seed 1 --seeds 1..3", "--seed or --seeds"),
+    ("--seed 1 survey fight --seeds 1..10", "--seed or --seeds"),
+    ("survey fight --difficulties 0,0.5,1 -d 0.5", "--difficulty or --difficulties"),
+  )
+  result = sparks(command, `pattern main {}`)
+  expect result.exit_code == 2 and result.stdout == "" and result.stderr.contains(names)
+}

@@ -3,6 +3,7 @@ import cli
 import ./geometry { Point }
 import ./grid { Spacing }
 import ./number { Frames, NonNegative, Number }
+import ./room { Pixels }
 import ./setup
 import ./snapshot { View }
 
@@ -12,11 +13,16 @@ pub data Options {
   seed: Int?,  // the same seed gives the same run (1 by default, or as a route's heading says)
   command: Command,
 }
+  where difficulty is none or command is not :survey(_, _, Survey { difficulties: some(_), .. }),
+    "give --difficulty or --difficulties, but not both",
+    seed is none or command is not :survey(_, _, Survey { seeds: some(_), .. }),
+    "give --seed or --seeds, but not both"
 
 pub type Command =
-  | run(script: cli.File, Run)                         // print snapshots and population counts
-  | dodge(script: cli.File, Dodge)                     // search for a route, or the --roomiest
+  | run(script: cli.File, Run)  // print snapshots and population counts
+  | dodge(script: cli.File, Search, Dodge)  // search for a route that survives, or the --roomiest
   | replay(script: cli.File, route: cli.File, Replay)  // play a route, and say if it survives
+  | survey(script: cli.File, Search, Survey)  // say how much room each difficulty and seed leaves
 
 pub data Run {
   frames: Frames = 600,         // how many frames to run
@@ -25,14 +31,23 @@ pub data Run {
   player: Point = usual_start,  // where the player stands
 } where player.is_on_field(), "--player has to be on the field, from 0,0 to 240,240"
 
-pub data Dodge {
+pub data Search {
   frames: Frames = 600,         // how many frames to survive
   player: Point = usual_start,  // where the player starts
   speed: Length = usual_speed,  // how far the player can move in a frame
   size: Length = usual_size,    // the player's radius
   grid: Spacing = 6,            // the distance between the grid's points
-  roomiest: Bool,               // show the route that leaves the most room, up to 20 pixels
 } where player.is_on_field(), "--player has to be on the field, from 0,0 to 240,240"
+
+pub data Dodge {
+  roomiest: Bool,  // show the route that leaves the most room, up to 20 pixels
+}
+
+pub data Survey {
+  difficulties: Difficulties?,  // surveyed in this order (0,0.5,1 by default, or just --difficulty)
+  seeds: Seeds?,  // both ends included, and 1,000 at most (1..10 by default, or just --seed)
+  need: Pixels = 0,  // the pixels of room that a fight needs to pass
+}
 
 pub data Replay {
   speed: Length?,  // how far the player can move in a frame (2 by default, or as the heading says)
@@ -45,7 +60,13 @@ pub Options is cli.Cli { difficulty as "-d --difficulty D", command as "COMMAND"
 Command is cli.Cli
 Run is cli.Cli { show as "--show", player as "--player X,Y" }
 
-Dodge is cli.Cli {
+Dodge is cli.Cli
+
+Survey is cli.Cli {
+  difficulties as "--difficulties D,D", seeds as "--seeds FIRST..LAST"
+}
+
+Search is cli.Cli {
   player as "--player X,Y",
   speed as "--speed PIXELS",
   size as "--size PIXELS",
@@ -54,6 +75,17 @@ Dodge is cli.Cli {
 
 Replay is cli.Cli {
   speed as "--speed PIXELS", size as "--size PIXELS", show as "--show"
+}
+
+// `--difficulty` and `--seed` each stand for a list of one.
+pub fn Survey.difficulties_with(self, options: Options) -> List<Number> {
+  if options.difficulty is some(only) { return [only.value] }
+  @difficulties?.values else [0, 500, number.one]
+}
+
+pub fn Survey.seeds_with(self, options: Options) -> Seeds {
+  if options.seed is some(only) { return Seeds { first: only, last: only } }
+  @seeds else Seeds { first: 1, last: 10 }
 }
 
 const usual_start = Point { x: 120 * number.one, y: 210 * number.one }
@@ -79,4 +111,35 @@ pub Length is Shown, FromText {
 
   fn text(self) -> Text { number.text(@value) }
   fn read(text: Str) -> Length? { Length { value: try NonNegative.of(try number.parse(text)) } }
+}
+
+pub data Difficulties { values: List<Number> }
+
+pub Difficulties is Shown, FromText {
+  misfit = "must be a list such as 0,0.5,1, in which each is {number.description}"
+
+  fn text(self) -> Text { @values.map(value => number.text(value)).join(",") }
+
+  fn read(text: Str) -> Difficulties? {
+    var values = List<Number>()
+    for each in text.split(',') { values.push(try number.parse(each)) }
+    Difficulties { values }
+  }
+}
+
+const max_seeds = 1000
+
+// Both ends are included.
+pub data Seeds { first: Int, last: Int } where first <= last
+
+pub Seeds is Shown, FromText {
+  misfit = "must be a range such as 1..10, which goes upward and has 1,000 seeds at most"
+
+  fn text(self) -> Text { "{@first}..{@last}" }
+
+  fn read(text: Str) -> Seeds? {
+    (before, after) = text.cut_text("..")
+    (first, last) = (try before.to_int(), try (try after).to_int())
+    if 0 <= i128(last) - first < max_seeds { Seeds { first, last } } else { none }
+  }
 }

@@ -1,0 +1,61 @@
+// What a survey says of one fight, and of all the seeds at one difficulty.
+import ./dodge
+import ./number { Frames }
+import ./projectile { Fault, Loss }
+import ./room { Pixels, Room }
+import ./search { Goal }
+import ./world { Fight }
+
+pub type Verdict = trapped(Frames) | aims(Frames) | clear(Room)
+
+pub Verdict is Shown {
+  fn text(self) -> Text {
+    match self {
+      :trapped(frame) => "no route survives frame {frame}"
+      :aims(frame) => "aims on frame {frame}"
+      :clear(spare) => "{spare}"
+    }
+  }
+}
+
+// Fails with any Fault but aiming. `warn` is told of the first lost launch, as `dodge` would meet
+// it.
+pub fn judge(fight: Fight, goal: Goal, warn: fn(Loss?)) -> Verdict {
+  answer = dodge.roomiest(fight, goal, world => warn(world.first_loss)) catch Fault(fault) {
+    if fault.problem is not :aims_at_no_player { fail fault }
+    warn(fault.first_loss)
+    return :aims(fault.frame)
+  }
+
+  match answer {
+    :shown(_, spare) => :clear(spare)
+    :trapped(frame) => :trapped(frame)
+  }
+}
+
+// A lower rank is worse.
+fn Verdict.rank(self) -> (Int, Int) {
+  match self {
+    :trapped(frame) => (0, frame)
+    :aims(frame) => (1, frame)
+    :clear(spare) => (2, spare.pixels)
+  }
+}
+
+pub data Entry { seed: Int, verdict: Verdict }
+pub data Summary { passed: Size, total: Size, worst_seed: Int }
+
+pub Summary is Shown {
+  fn text(self) -> Text { "passed {@passed} of {@total}, worst seed {@worst_seed}" }
+}
+
+pub fn summarize(entries: [Entry], need: Pixels) -> Summary {
+  require not entries.is_empty()
+
+  worst = entries.min_by(each => (each.verdict.rank(), each.seed)) else panic("there's an entry")
+  Summary {
+    passed: entries.count(each => each.verdict is :clear(spare) and spare.pixels >= need),
+    total: entries.size,
+    worst_seed: worst.seed,
+  }
+}
