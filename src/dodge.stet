@@ -58,13 +58,13 @@ fn check(text: Str, fight: Fight, goal: Goal) {
 }
 
 fn heading(fight: Fight, goal: Goal) -> Text {
-  setup = Setup {
+  options = Setup {
     difficulty: fight.difficulty,
-    seed: fight.seed,
+    seed: fight.seed else setup.usual.seed,  // A route that needs no seed suits any.
     speed: goal.player.speed,
     size: goal.player.size,
   }
 
   "# This route survives {goal.frames.with_noun("frame")}. Replay it with these options:\n"
-    + "{setup.heading()}\n"
+    + "{options.heading()}\n"
 }

@@ -42,6 +42,7 @@ pub table Problem   | message: Str {
   backward_range    | "random's first number is above its second"
   too_many          | "this launch would make more than 1,000,000 projectiles"
   aims_at_no_player | "this aims at the player, and a route can't be searched for a pattern that aims"
+  needs_a_seed      | "this draws a random number, and there's no seed"
 }
 
 // All that an expression can see.
@@ -63,7 +64,7 @@ pub fn in_range(value: Int) -> Number { Number.of(value) else fail Problem.out_o
 
 // An expression's value, and the generator after its draws, which go from left to right. A proof
 // can't look inside `evaluate`, since it's recursive, so claims use this in its place.
-pub spec fn Expression.outcome(self, context: Context, rng: Rng) -> (Number, Rng) fails Problem {
+pub spec fn Expression.outcome(self, context: Context, rng: Rng?) -> (Number, Rng?) fails Problem {
   match self {
     :literal(value) => (value, rng)
     :variable(slot) => (context.variables.get(slot) else 0, rng)
@@ -87,8 +88,13 @@ pub spec fn Expression.outcome(self, context: Context, rng: Rng) -> (Number, Rng
 }
 
 // The outcome of a chain that has come to `value` before the link at `at`.
-spec fn chained(value: Number, links: [Link], at: Int, context: Context, rng: Rng) -> (Number, Rng)
-    fails Problem {
+spec fn chained(
+  value: Number,
+  links: [Link],
+  at: Int,
+  context: Context,
+  rng: Rng?,
+) -> (Number, Rng?) fails Problem {
   if not (0 <= at < links.size) { return (value, rng) }
 
   link = links[at]
@@ -99,7 +105,7 @@ spec fn chained(value: Number, links: [Link], at: Int, context: Context, rng: Rn
   chained(link.operator.apply(value, operand), links, at + 1, context, after)
 }
 
-pub fn Expression.evaluate(self, context: Context, edit rng: Rng) -> Number fails Problem {
+pub fn Expression.evaluate(self, context: Context, edit rng: Rng?) -> Number fails Problem {
   spec expected = @outcome(context, old rng)
   claim if succeeds { identical((result, rng), expected) }
   claim if fails problem { expected fails problem }
@@ -167,13 +173,16 @@ fn Unary.apply(self, value: Number) -> Number {
   }
 }
 
-fn Binary.apply(self, a: Number, b: Number, difficulty: Number, edit rng: Rng) -> Number {
+fn Binary.apply(self, a: Number, b: Number, difficulty: Number, edit rng: Rng?) -> Number {
   match self {
     :min => min(a, b)
     :max => max(a, b)
     :random if a > b => fail Problem.backward_range
     :random if a == b => a
-    :random => a + rng.below(b - a)
+    :random => {
+      edit generator = rng else fail Problem.needs_a_seed
+      a + generator.below(b - a)
+    }
     :scale => in_range(a + product(in_range(b - a), difficulty))
   }
 }
@@ -218,7 +227,7 @@ fn Operator.apply(self, a: Number, b: Number) -> Number {
 }
 
 // An expression that has a value with no player has that value wherever the player is.
-proof fn ignores_player(expression: Expression, context: Context, rng: Rng) {
+proof fn ignores_player(expression: Expression, context: Context, rng: Rng?) {
   spec empty = context.without_player()
   claim if expression.outcome(empty, rng) returns alone {
     identical(expression.outcome(context, rng), alone)
@@ -238,7 +247,7 @@ proof fn ignores_player(expression: Expression, context: Context, rng: Rng) {
   }
 }
 
-proof fn chain_ignores_player(value: Number, links: [Link], at: Int, context: Context, rng: Rng) {
+proof fn chain_ignores_player(value: Number, links: [Link], at: Int, context: Context, rng: Rng?) {
   spec empty = context.without_player()
   claim if chained(value, links, at, empty, rng) returns alone {
     identical(chained(value, links, at, context, rng), alone)

@@ -2,8 +2,8 @@ import scan
 import ./syntax
 
 // Works out an expression in which `depth` is 3.
-fn value_of(source: Str, player: Point? = none, seed: Int = 1) -> Text {
-  var input = syntax.scanner(source), rng = random.new(seed)
+fn value_of(source: Str, player: Point? = none, seed: Int? = 1) -> Text {
+  var input = syntax.scanner(source), rng = seed.map(each => random.new(each))
   expression = syntax.read_expression(edit input, ["depth"])
   input.expect_end()
   context = Context {
@@ -86,4 +86,14 @@ test "long and deep expressions don't overflow the stack" {
   expect value_of("0" + " + 1".repeat(100_000)) == "100000"
   expect value_of("(".repeat(100) + "1" + ")".repeat(100)) == "1"
   expect value_of(each("(", "-", "not ", "abs(").repeat(100_000)) fails TooDeep {}
+}
+
+test "with no seed, only a draw is a problem" {
+  expect value_of("random(4, 4) + (0 and random(0, 1))", seed: none) == "4"
+  expect value_of(
+    each("random(0, 0.001)", "0 * random(0, 1)", "random(0, 1) + aim"),
+    seed: none,
+  ) fails Problem.needs_a_seed
+  expect value_of("aim + random(0, 1)", seed: none) fails Problem.aims_at_no_player
+  expect value_of("random(2, 1)", seed: none) fails Problem.backward_range
 }

@@ -2,7 +2,7 @@ import ./compiler
 import ./geometry { Point }
 import ./world { Fight }
 
-pub fn fight_of(source: Str, seed: Int = 1) -> Fight {
+pub fn fight_of(source: Str, seed: Int? = 1) -> Fight {
   Fight { script: compiler.compile(source), difficulty: 500, seed }
 }
 

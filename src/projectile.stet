@@ -50,7 +50,7 @@ pub spec fn Projectile.is_new_on(self, frame: Int) -> Bool {
 }
 
 // The values of some expressions, worked out in order, and the generator after their draws.
-spec fn outcomes(expressions: [Expression], context: Context, rng: Rng) -> (List<Number>, Rng)
+spec fn outcomes(expressions: [Expression], context: Context, rng: Rng?) -> (List<Number>, Rng?)
     fails Problem {
   claim if succeeds { result.0.size == expressions.size }
 
@@ -68,11 +68,11 @@ spec data Request {
   heading: Int,
   speed: Int,
   size: Int,
-  rng: Rng,
+  rng: Rng?,
 }
 
 // Designers' seeds rely on the order of these draws.
-spec fn request(order: Launch, launcher: Context, rng: Rng) -> Request fails Problem {
+spec fn request(order: Launch, launcher: Context, rng: Rng?) -> Request fails Problem {
   (arguments, after_arguments) = outcomes(order.arguments, launcher, rng)
   (x, after_x) = order.x.outcome(launcher, after_arguments)
   (y, after_y) = order.y.outcome(launcher, after_x)
@@ -100,7 +100,7 @@ pub fn Projectile.track_from(self, from: Point?) -> Track {
 }
 
 // Returns none if the projectile would start beyond the field's margin.
-pub fn launch(script: Script, order: Launch, launcher: Context, edit rng: Rng) -> Projectile? {
+pub fn launch(script: Script, order: Launch, launcher: Context, edit rng: Rng?) -> Projectile? {
   spec asked = request(order, launcher, old rng)
   claim if succeeds { identical(rng, asked.rng) }
   claim if succeeds {
@@ -174,7 +174,7 @@ pub fn Projectile.act(
   script: Script,
   now: Conditions,
   room: Size,
-  edit rng: Rng,
+  edit rng: Rng?,
   edit first_loss: Loss?,
 ) -> List<Projectile> {
   claim if succeeds { @age == old @age + 1 and @launched_on == old @launched_on }
@@ -283,7 +283,7 @@ spec fn Projectile.heading_after(self, moves: Int) -> Int {
 }
 
 // The amount that a turn or an acceleration asks for, and its whole frames.
-spec fn amount_and_frames(change: Change, context: Context, rng: Rng) -> (Int, Int) fails Problem {
+spec fn amount_and_frames(change: Change, context: Context, rng: Rng?) -> (Int, Int) fails Problem {
   (amount, after) = change.amount.outcome(context, rng)
   (amount, change.frames.outcome(context, after).0 / 1000)
 }
@@ -294,7 +294,7 @@ fn Projectile.perform(
   action: Action,
   script: Script,
   now: Conditions,
-  edit rng: Rng,
+  edit rng: Rng?,
 ) -> Projectile? {
   // A change goes in equal steps, and then stays exactly on its target.
   spec seen = (old self).context(now)
@@ -376,7 +376,7 @@ fn Projectile.context(self, now: Conditions) -> Context {
 }
 
 // Works out a number of frames, rounded down.
-fn Projectile.frames_in(self, frames: Expression, now: Conditions, edit rng: Rng) -> Frames {
+fn Projectile.frames_in(self, frames: Expression, now: Conditions, edit rng: Rng?) -> Frames {
   value = frames.evaluate(@context(now), edit rng)
   if value < 0 { fail Problem.negative_frames }
   value / number.one
@@ -415,9 +415,9 @@ pub fn Projectile.after_acting(
   script: Script,
   now: Conditions,
   room: Size,
-  take rng: Rng,
+  take rng: Rng?,
   take first_loss: Loss?,
-) -> (Projectile, List<Projectile>, Rng, Loss?)? {
+) -> (Projectile, List<Projectile>, Rng?, Loss?)? {
   children = @act(script, now, room, edit rng, edit first_loss) catch _ { return none }
   (self, children, rng, first_loss)
 }
@@ -427,8 +427,8 @@ fn Projectile.after_performing(
   action: Action,
   script: Script,
   now: Conditions,
-  take rng: Rng,
-) -> (Projectile, Projectile?, Rng)? {
+  take rng: Rng?,
+) -> (Projectile, Projectile?, Rng?)? {
   child = @perform(action, script, now, edit rng) catch _ { return none }
   (self, child, rng)
 }
@@ -437,8 +437,8 @@ fn after_launching(
   script: Script,
   order: Launch,
   launcher: Context,
-  take rng: Rng,
-) -> (Projectile?, Rng)? {
+  take rng: Rng?,
+) -> (Projectile?, Rng?)? {
   child = launch(script, order, launcher, edit rng) catch _ { return none }
   (child, rng)
 }

@@ -10,8 +10,9 @@ import ./track { Track }
 // This counts those that were alive when a frame began, and those launched since.
 const max_projectiles = 1_000_000
 
-// All that decides how a fight goes, apart from where the player is.
-pub data Fight { script: Script, difficulty: Number, seed: Int }
+// All that decides how a fight goes, apart from where the player is. If there's no seed, drawing a
+// random number is a fault.
+pub data Fight { script: Script, difficulty: Number, seed: Int? }
 
 pub type World {
   pub readonly frame: Frames,
@@ -19,7 +20,7 @@ pub type World {
   pub readonly tracks: List<Track>,            // since the frame before, in that order too
   pub readonly launched: Int,                  // how many there have ever been
   pub readonly first_loss: Loss? = none,       // on this frame or any before
-  rng: Rng,
+  rng: Rng?,
 }
   // A projectile acts once on each frame after the one that launched it, and never on that one.
   claim every each in @projectiles { each.age == @frame - each.launched_on }
@@ -52,7 +53,7 @@ pub fn World.new(fight: Fight, player: Point?) -> World uses nothing {
     player,
   }
 
-  var rng = random.new(fight.seed)
+  var rng = fight.seed.map(seed => random.new(seed))
   launched = projectile.launch(fight.script, fight.script.boss, origin, edit rng) catch problem {
     fail Fault { problem, at: fight.script.boss.at, frame: 0, first_loss: none }
   }
@@ -71,7 +72,7 @@ spec data Round {
   actors: List<Projectile>,
   moves: List<Track>,
   children: List<Projectile>,
-  rng: Rng,
+  rng: Rng?,
   first_loss: Loss?,
 }
 

@@ -202,6 +202,16 @@ test "a fault has its statement and its frame" {
   expect positions(fight_of(`pattern main(n = 1 / 0) {}`), 1) fails Fault { at: 8, frame: 0, .. }
 }
 
+test "a fight with no seed runs until its first draw" {
+  source = `pattern main { accelerate 1 wait 2 turn random(0, 9) }`
+  expect positions(fight_of(source, seed: none), 2) == "120,61 | 120,62"
+  expect positions(fight_of(source, seed: none), 3) fails Fault {
+    problem: :needs_a_seed,
+    frame: 3,
+    ..,
+  }
+}
+
 // The expected text pins the random numbers and the rounding, which a designer's seeds rely on.
 test "a seed repeats exactly, and another seed differs" {
   source = `pattern main { turn random(0, 360) accelerate random(1, 2) }`
