@@ -60,6 +60,9 @@ difficulty, it prints a line for each seed as soon as it's known, and then a sum
 - "No route" and "aims" are what `dodge` meets at the player's own size, and neither passes.
 - No route is worst, then aiming, then the least room. Between two with no route, or two that aim,
   the earlier frame is worse. Other ties go to the lowest seed.
+- If the fight draws no random number before the search at the player's own size ends, one line such
+  as `difficulty 1, any seed: room 20 or more` replaces the seeds' lines, and takes no longer than one
+  of them. The summary still counts every seed.
 - Any other mistake in the script stops the survey. If it's met on a frame, its message ends with the
   fight, as in `(difficulty 2, seed 3)`. So does the warning of a lost launch, which comes once at most.
 

@@ -139,8 +139,17 @@ fn print_now(line: Str) {
 // Surveys the seeds at the fight's difficulty. Returns whether they all passed.
 fn survey_seeds(fight: Fight, edit source: Source, goal: Goal, seeds: Seeds, need: Pixels) -> Bool {
   difficulty = "difficulty {number.text(fight.difficulty)}"
+  source.label = " ({difficulty}, seed {seeds.first})"
+  common = survey.judge_any_seed(fight, goal, loss => source.warn_of(loss))
+  if common is some(verdict) { print_now("{difficulty}, any seed: {verdict}") }
+
   var entries = List<Entry>()
   for seed in seeds.first..=seeds.last {
+    if common is some(verdict) {
+      entries.push(Entry { seed, verdict })
+      continue
+    }
+
     source.label = " ({difficulty}, seed {seed})"
     verdict = survey.judge(Fight { ..fight, seed }, goal, loss => source.warn_of(loss))
     print_now("{difficulty}, seed {seed}: {verdict}")

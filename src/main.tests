@@ -613,3 +613,179 @@ test "survey refuses an option with its plural, and names both" with scenarios {
   result = sparks(command, `pattern main {}`)
   expect result.exit_code == 2 and result.stdout == "" and result.stderr.contains(names)
 }
+
+test "a fight that draws nothing gets one line for any seed" with scenarios {
+  script = `
+    pattern main {
+      wait 2
+      launch p(x: 120 + scale(23.001, 3.001), y: 100, speed: 400)
+      if difficulty == 0.5 { launch p(y: 202) }
+    }
+    pattern p {}
+    `
+  expected = """
+    difficulty 0, any seed: room 20 or more
+    difficulty 0: passed 10 of 10, worst seed 1
+    difficulty 0.5, any seed: room 4, tightest on frame 3
+    difficulty 0.5: passed 10 of 10, worst seed 1
+    difficulty 1, any seed: room 0, tightest on frame 4
+    difficulty 1: passed 10 of 10, worst seed 1
+
+    """
+  expect sparks("survey fight --frames 6 --speed 0", script) == CommandResult { stdout: expected }
+}
+
+test "seeds matter only at the difficulties whose search gets as far as a draw" with scenarios {
+  script = `
+    pattern main {
+      wait random(2, 2)
+      launch p(x: scale(130, 120), y: 210)
+      wait 1
+      launch p(x: random(105, 112), y: 210)
+    }
+    pattern p {}
+    `
+  expected = """
+    difficulty 0, seed 1: room 6, tightest on frame 3
+    difficulty 0, seed 2: room 6, tightest on frame 3
+    difficulty 0, seed 3: room 6, tightest on frame 3
+    difficulty 0: passed 3 of 3, worst seed 1
+    difficulty 1, any seed: no route survives frame 3
+    difficulty 1: passed 0 of 3, worst seed 1
+
+    """
+  expect sparks("survey fight --difficulties 0,1 --seeds 1..3 --frames 5 --speed 0", script)
+    == CommandResult { exit_code: 1, stdout: expected }
+}
+
+test "a mistake that any seed would meet names the first seed" with scenarios {
+  script = `pattern main { forever { wait scale(9, 4) } }`
+  expected = """
+    difficulty 1, any seed: room 20 or more
+    difficulty 1: passed 2 of 2, worst seed 3
+
+    """
+  expect sparks("survey fight --difficulties 1,2,0 --seeds 3..4 --frames 5", script)
+    == CommandResult {
+      ..refused("fight:1:26: on frame 1: a number of frames is negative (difficulty 2, seed 3)"),
+      stdout: expected,
+    }
+}
+
+test "a draw counts on frame 0, before an aim, and on any grid that's searched" with scenarios {
+  // At speed 1.999, only a coarser grid gets past frame 6 of this.
+  escape = `wait 5 launch ball(x: 121, y: 211, size: 11) wait 1`
+  (boss, options, line) = each(
+    (`(a = random(0, 1)) {}`, "--player 120,60", "seed 1: no route survives frame 0"),
+    (`{ turn random(0, 1) }`, "--player 120,60", "any seed: no route survives frame 0"),
+    (`(a = random(0, 1), b = aim) {}`, "", "seed 1: aims on frame 0"),
+    (`(a = aim, b = random(0, 1)) {}`, "", "any seed: aims on frame 0"),
+    (`{ turn random(0, 1) + aim }`, "", "seed 1: aims on frame 1"),
+    (`{ turn aim + random(0, 1) }`, "", "any seed: aims on frame 1"),
+    (`{ wait 8 turn random(0, 0.001) }`, "", "seed 1: room 20 or more"),
+    (`{ wait 9 turn random(0, 0.001) }`, "", "any seed: room 20 or more"),
+    ("\{ {escape} turn random(0, 1) }", "--speed 1.999", "seed 1: room 1, tightest on frame 6"),
+    ("\{ {escape} turn random(0, 1) }", "--speed 1.5", "any seed: no route survives frame 6"),
+  )
+  script = "pattern main {boss} pattern ball \{}"
+  result = sparks("survey fight -d 1 --seed 1 --frames 9 {options}".trim(), script)
+  expect result.stdout.lines()[0] == "difficulty 1, {line}"
+}
+
+// Each `?` stands for a draw. Most statements depend on the difficulty, on a draw, or on neither.
+fn any_survey_script(edit rng: random.Rng) -> Text {
+  var body = ""
+  for _ in 0..rng.between(1, 6) {
+    (value, chance) =
+      (["0.5", "difficulty", "?"][rng.below(3)], ["1", "difficulty", "?"][rng.below(3)])
+    body.add(match rng.below(12) {
+      0 => "if {chance} > 0.5 \{ turn aim + {value} }"
+      1 => "if {chance} > 0.8 and {value} > 0.8 \{ turn 1 / 0 }"
+      2 => "if {chance} > 0.5 \{ launch p(x: -99) }"
+      3..=5 => "wait 3 * {value}"
+      else => "launch p(x: {rng.between(90, 130)} + 20 * {value}, y: 190, speed: {rng.below(15)})"
+    })
+
+    body.add("\n")
+  }
+
+  "pattern main \{\n{body}} pattern p \{}"
+}
+
+// What a survey should say of one fight, and how bad that is. It's none for a mistake.
+fn model_line(script: Str, options: Str) -> (Text, (Int, Int))? {
+  for size in 0..=20 {
+    answer = sparks("dodge fight {options} --size {size}", script)
+    if answer.exit_code == 0 { continue }
+
+    said = answer.stdout + (answer.stderr.lines().last() else "")
+    frame = try (try said.cut_text("frame ").1).cut(':').0.lines()[0].to_int()
+    if said.contains("this aims") { return ("aims on frame {frame}", (1, frame)) }
+    if answer.exit_code == 2 { return none }
+    if size == 0 { return ("no route survives frame {frame}", (0, frame)) }
+    return ("room {size - 1}, tightest on frame {frame}", (2, size - 1))
+  }
+
+  ("room 20 or more", (2, 20))
+}
+
+// Works out a survey of seeds -1 to 1, with a need of 5, from separate runs of plain `dodge`.
+fn model_survey(template: Str, difficulties: [Str], search: Str) -> CommandResult {
+  script = template.replace("?", "random(0, 1)")
+  var result = CommandResult {}
+  for difficulty in difficulties {
+    // If a draw were a mistake, `dodge` would report it exactly if it got that far.
+    drawn =
+      sparks("dodge fight {search} -d {difficulty} --size 0", template.replace("?", "random(1, 0)"))
+    draws = drawn.stderr.contains("random's first number")
+    var ranks = List<((Int, Int), Int)>(), lines = Set<Text>()
+    for seed in -1..=1 {
+      options = "{search} -d {difficulty} --seed {seed}"
+      for message in sparks("dodge fight {options} --size 0", script).stderr.lines() {
+        is_repeat = message.contains("warning") and result.stderr.contains("warning")
+        if is_repeat or message.contains("this aims") { continue }
+        result.stderr.add("{message} (difficulty {difficulty}, seed {seed})\n")
+      }
+
+      (line, rank) = model_line(script, options)
+        else return CommandResult { ..result, exit_code: 2 }
+      ranks.push((rank, seed))
+
+      // If the seeds that share a line disagree, it's printed twice, and the comparison fails.
+      text = "difficulty {difficulty}, {if draws { "seed {seed}" } else { "any seed" }}: {line}\n"
+      if not lines.has(text) { result.stdout.add(text) }
+      lines.add(text)
+    }
+
+    passed = ranks.count(each => each.0 >= (2, 5))
+    worst = ranks.sorted()[0].1
+    result.stdout.add("difficulty {difficulty}: passed {passed} of 3, worst seed {worst}\n")
+    if passed < 3 { result.exit_code = 1 }
+  }
+
+  result
+}
+
+test "all that a survey prints follows from plain dodge on each fight alone" with scenarios {
+  set_time_limit(120s)
+  var printed = List<Text>()
+  for seed in 0..100 {
+    var rng = random.new(seed)
+    template = any_survey_script(edit rng)
+    search = "--frames {rng.between(2, 7)} --speed {rng.below(3) * 6} --grid 60"
+    result = sparks(
+      "survey fight {search} --size 0 --difficulties 1,0 --seeds -1..1 --need 5",
+      template.replace("?", "random(0, 1)"),
+    )
+    expect result == model_survey(template, ["1", "0"], search)
+    printed.push(result.stdout + result.stderr)
+  }
+
+  for verdict in ["no route", "aims", "room 20", "room 1"] {
+    for seeds in ["any seed", "seed 0"] {
+      expect printed.any(text => text.contains("{seeds}: {verdict}"))
+    }
+  }
+
+  for message in ["warning", "division"] { expect printed.any(text => text.contains(message)) }
+}

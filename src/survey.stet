@@ -33,6 +33,13 @@ pub fn judge(fight: Fight, goal: Goal, warn: fn(Loss?)) -> Verdict {
   }
 }
 
+// Returns none if the fight draws a random number before its search ends, so that seeds may matter.
+pub fn judge_any_seed(fight: Fight, goal: Goal, warn: fn(Loss?)) -> Verdict? {
+  judge(Fight { ..fight, seed: none }, goal, warn) catch Fault { problem: :needs_a_seed, .. } {
+    none
+  }
+}
+
 // A lower rank is worse.
 fn Verdict.rank(self) -> (Int, Int) {
   match self {
