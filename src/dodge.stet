@@ -35,6 +35,18 @@ pub fn dodge(fight: Fight, goal: Goal, watch: fn(World)) -> Answer {
 
 // Shows the route that `dodge` would for a player who's larger by the room.
 pub fn roomiest(fight: Fight, goal: Goal, watch: fn(World)) -> Roomiest {
+  // The room is never overstated: what's shown is safe for a player who's that much larger.
+  claim if succeeds and result is :shown(text, spare) {
+    route.parse(text) returns path
+      and path.position_on(0) == goal.start
+      and path.last_frame() == goal.frames
+      and every frame in 0..=goal.frames {
+        replay.is_safe_on(frame, fight, path, room.widened(goal, spare.pixels).player)
+      }
+  }
+
+  claim if succeeds and result is :shown(_, _) { fight.unaimed_on(goal.frames) is not none }
+
   match room.measure(fight, goal, watch) {
     :found(proposal, spare) => {
       text = heading(fight, goal) + "# {spare}\n" + proposal.text()

@@ -21,6 +21,13 @@ pub Verdict is Shown {
 // Fails with any Fault but aiming. `warn` is told of the first lost launch, as `dodge` would meet
 // it.
 pub fn judge(fight: Fight, goal: Goal, warn: fn(Loss?)) -> Verdict {
+  // Room is only reported for a route that has passed a replay with that much added.
+  claim if succeeds and result is :clear(spare) {
+    any dodge.roomiest(searched, asked, _) returned answer {
+      identical(searched, fight) and asked == goal and answer is :shown(_, found) and found == spare
+    }
+  }
+
   answer = dodge.roomiest(fight, goal, world => warn(world.first_loss)) catch Fault(fault) {
     if fault.problem is not :aims_at_no_player { fail fault }
     warn(fault.first_loss)
@@ -56,8 +63,24 @@ pub Summary is Shown {
   fn text(self) -> Text { "passed {@passed} of {@total}, worst seed {@worst_seed}" }
 }
 
+spec fn Entry.is_worse_than(self, other: Entry) -> Bool {
+  match (@verdict, other.verdict) {
+    (:trapped(a), :trapped(b)) | (:aims(a), :aims(b)) => a < b or a == b and @seed < other.seed
+    (:clear(a), :clear(b)) => a.pixels < b.pixels or a.pixels == b.pixels and @seed < other.seed
+    (:trapped(_), _) | (:aims(_), :clear(_)) => true
+    else => false
+  }
+}
+
 pub fn summarize(entries: [Entry], need: Pixels) -> Summary {
   require not entries.is_empty()
+  claim result.total == entries.size
+  claim (result.passed == result.total)
+    == every each in entries { each.verdict is :clear(spare) and spare.pixels >= need }
+
+  claim any worst in entries {
+    worst.seed == result.worst_seed and every each in entries { not each.is_worse_than(worst) }
+  }
 
   worst = entries.min_by(each => (each.verdict.rank(), each.seed)) else panic("there's an entry")
   Summary {
