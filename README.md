@@ -156,6 +156,13 @@ unless the script has a mistake is only tested.
 - A fight that runs with no player goes exactly the same way wherever the player is, so the replay
   of any route meets the same projectiles. `dodge` only shows a route for a fight that runs that way.
   That `aim` stops such a run is only tested.
+- A fight that runs with no seed has the same projectiles and moves with every seed, on each frame
+  that both runs finish. An `any seed` line comes from such a run, which stops at its first draw.
+  That every seed gets as far, and that its search and so its line come out the same, is only tested.
+- The route and the room come from a search with that room added. Below 20, a search with one pixel
+  more was trapped on the tightest frame. That no still larger player has a route is only tested.
+- A summary says that all its fights passed exactly if each has the room that's needed, and no fight
+  is worse than that of its worst seed. Which fights it's given, and the exit code, are only tested.
 - A turn or an acceleration plans equal steps, to the thousandth, that end exactly on its target.
   Each move takes the next step, and no other kind of statement disturbs it. The sines and cosines
   that turn a heading and a speed into a move are only tested.
@@ -165,13 +172,17 @@ unless the script has a mistake is only tested.
 
 **Checked on every call.** Before `dodge` shows a route, it reads its own text back and replays it.
 It's proved that no route is shown unless it passes that replay, starts where the player does, and
-lasts for all the frames that were asked for.
+lasts for all the frames that were asked for. `--roomiest` and `survey` do the same with the room
+added to the player's size, so they find no room unless a route that far clear has passed a replay.
+Writing that room into the text is only tested.
 
 **Only tested**
 
 - The search finds a route whenever its grid or a multiple has one, and moves as little as it can on
   that grid. It's compared with a model that tries every move, on 4,500 short fights and one of 600
   frames. That one and 2,000 of the others have the usual grid and speed, and small projectiles.
+- Each line of a survey agrees with `dodge` on that fight alone. All that 100 short surveys print is
+  worked out again from runs of plain `dodge`, and so is the room of 300 more fights.
 - A seed repeats exactly from one version to the next. Tests pin the numbers of seven seeds, which
   part of a script gets each draw, and two long runs. The compiler does check that a frame uses no
   clock, file or outside randomness.

@@ -261,3 +261,37 @@ proof fn chain_ignores_player(value: Number, links: [Link], at: Int, context: Co
     }
   }
 }
+
+// An expression that has a value with no seed has that value with any, and draws nothing.
+pub proof fn ignores_seed(expression: Expression, context: Context, rng: Rng?) {
+  claim if expression.outcome(context, none) returns (value, after) {
+    after is none and identical(expression.outcome(context, rng), (value, rng))
+  }
+
+  if expression is :unary(_, operand) { ignores_seed(operand, context, rng) }
+  if expression is :binary(_, first, second) {
+    ignores_seed(first, context, rng)
+    ignores_seed(second, context, rng)
+  }
+
+  if expression is :chain(first, links) {
+    ignores_seed(first, context, rng)
+    if first.outcome(context, none) returns (value, _) {
+      chain_ignores_seed(value, links, 0, context, rng)
+    }
+  }
+}
+
+proof fn chain_ignores_seed(value: Number, links: [Link], at: Int, context: Context, rng: Rng?) {
+  claim if chained(value, links, at, context, none) returns (total, after) {
+    after is none and identical(chained(value, links, at, context, rng), (total, rng))
+  }
+
+  if 0 <= at < links.size {
+    ignores_seed(links[at].operand, context, rng)
+    if links[at].operand.outcome(context, none) returns (operand, _)
+        and links[at].operator.apply(value, operand) returns next {
+      chain_ignores_seed(next, links, at + 1, context, rng)
+    }
+  }
+}

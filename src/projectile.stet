@@ -1,4 +1,6 @@
 // One projectile, and what it does in a frame.
+part projectile_lemmas
+
 import random { Rng }
 import ./expression { Context, Expression, Problem }
 import ./geometry { Heading, Point }

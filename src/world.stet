@@ -1,4 +1,6 @@
 // All the projectiles, from one frame to the next.
+part world_lemmas
+
 import random { Rng }
 import ./expression { Context }
 import ./geometry { Point }
