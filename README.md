@@ -157,10 +157,10 @@ unless the script has a mistake is only tested.
   of any route meets the same projectiles. `dodge` only shows a route for a fight that runs that way.
   That `aim` stops such a run is only tested.
 - A fight that runs with no seed has the same projectiles and moves with every seed, on each frame
-  that both runs finish. An `any seed` line comes from such a run, which stops at its first draw.
-  That every seed gets as far, and that its search and so its line come out the same, is only tested.
-- The route and the room come from a search with that room added. Below 20, a search with one pixel
-  more was trapped on the tightest frame. That no still larger player has a route is only tested.
+  that both runs finish. The rest of why an `any seed` line is true is only tested: that it comes from
+  such a run, that every seed gets as far, and that the search then has the same answer.
+- A room is only measured if a search found a route with that much added and, below 20, another was
+  trapped on the tightest frame with one pixel more. That no larger player has a route is only tested.
 - A summary says that all its fights passed exactly if each has the room that's needed, and no fight
   is worse than that of its worst seed. Which fights it's given, and the exit code, are only tested.
 - A turn or an acceleration plans equal steps, to the thousandth, that end exactly on its target.

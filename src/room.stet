@@ -59,6 +59,7 @@ pub fn measure(fight: Fight, goal: Goal, watch: fn(World)) -> Finding {
   // A route for one size also suits any smaller one, so each search can halve the range.
   var enough = 0, too_much = most + 1, tightest: Frames? = none
   while enough + 1 < too_much {
+    // `enough` has a route, and `too_much` has none unless it's over the most.
     invariant 0 <= enough < too_much <= most + 1 and was_found(fight, goal, enough, :found(best))
     invariant match tightest {
       some(frame) => too_much <= most and was_found(fight, goal, too_much, :trapped(frame))
