@@ -40,3 +40,27 @@ dodge_and_replay() {
 dodge_and_replay spirals 7200 --difficulty 0.75 --seed 3
 dodge_and_replay pinwheel 600 --difficulty 1 --grid 1 --speed 1.3 --size 2
 dodge_and_replay curtains 1800 --seed -9 --speed 3 --player 0.5,239
+
+# The most seeds that a survey takes.
+cat > gate <<'END'
+pattern main {
+  let gap = random(60, 180)
+  repeat 61 as i { if abs(4 * i - gap) > 6 { launch brick(x: 4 * i, y: 150, speed: 6) } }
+}
+pattern brick {}
+END
+code=0
+"$PROGRAM" survey gate -d 1 --seeds -499..500 --need 4 --frames 16 --speed 4 --grid 12 > out || code=$?
+[ "$code" = 1 ]
+[ "$(grep -c '^difficulty 1, seed ' out)" = 1000 ]
+grep -qx 'difficulty 1, seed 2: room 3, tightest on frame 15' out
+
+# With the room added to the player's size, the roomiest route still survives.
+"$PROGRAM" dodge "$examples/curtains.sparks" -d 1 --roomiest > route
+grep -qx '# room 4, tightest on frame 121' route
+"$PROGRAM" replay "$examples/curtains.sparks" route --size 5 > out
+
+# This draws nothing. To search for each of its seeds would take over ten minutes.
+timeout 60 "$PROGRAM" survey "$examples/pinwheel.sparks" -d 1 --seeds 1..1000 > out
+grep -q '^difficulty 1, any seed: room ' out
+grep -qx 'difficulty 1: passed 1000 of 1000, worst seed 1' out

@@ -67,3 +67,17 @@ for example in "$(dirname "$0")"/../examples/*.sparks; do
   expect_exit 0 "$PROGRAM" run "$example" --difficulty 0
   expect_exit 0 "$PROGRAM" run "$example" --difficulty 1
 done
+
+# A survey's line comes through a pipe as soon as it's known. Seed 1 aims at once, and seed 2 would
+# take hours.
+cat > slow <<'END'
+pattern main { if random(0, 3) > 1 { turn to aim } forever { repeat 1000000 {} } }
+END
+mkfifo lines
+timeout 20 "$PROGRAM" survey slow --frames 1000000 > lines &
+surveyor=$!
+read -r line < lines || line='nothing'
+kill "$surveyor"
+wait "$surveyor" || true
+echo "$line" > out
+expect_text out 'difficulty 0, seed 1: aims on frame 1'
