@@ -78,7 +78,8 @@ Hits and routes
 - The search stops at the first frame that no route survives, so it doesn't see a later mistake or aim.
 
 Surveys
-- `--seeds` needs both ends, so one seed is `3..3`. A difficulty that's listed twice is surveyed twice.
+- `--seeds` needs both ends, so one seed is `3..3`. A difficulty that's listed twice is surveyed
+  twice.
 - A fight that draws nothing gets its `any seed` line even if only one seed was asked for. Its
   warning, its mistake and its summary name the lowest seed that was asked for.
 - A lost launch is warned of even if the fight goes on to aim on the same frame.

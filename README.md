@@ -61,10 +61,11 @@ difficulty, it prints a line for each seed as soon as it's known, and then a sum
 - No route is worst, then aiming, then the least room. Between two with no route, or two that aim,
   the earlier frame is worse. Other ties go to the lowest seed.
 - If the fight draws no random number before the search at the player's own size ends, one line such
-  as `difficulty 1, any seed: room 20 or more` replaces the seeds' lines, and takes no longer than one
-  of them. The summary still counts every seed.
-- Any other mistake in the script stops the survey. If it's met on a frame, its message ends with the
-  fight, as in `(difficulty 2, seed 3)`. So does the warning of a lost launch, which comes once at most.
+  as `difficulty 1, any seed: room 20 or more` replaces the seeds' lines, and takes no longer than
+  one of them. The summary still counts every seed.
+- Any other mistake in the script stops the survey. If it's met on a frame, its message ends with
+  the fight, as in `(difficulty 2, seed 3)`. So does the warning of a lost launch, which comes once
+  at most.
 
 ## The language
 
@@ -157,10 +158,11 @@ unless the script has a mistake is only tested.
   of any route meets the same projectiles. `dodge` only shows a route for a fight that runs that way.
   That `aim` stops such a run is only tested.
 - A fight that runs with no seed has the same projectiles and moves with every seed, on each frame
-  that both runs finish. The rest of why an `any seed` line is true is only tested: that it comes from
-  such a run, that every seed gets as far, and that the search then has the same answer.
+  that both runs finish. The rest of why an `any seed` line is true is only tested: that it comes
+  from such a run, that every seed gets as far, and that the search then has the same answer.
 - A room is only measured if a search found a route with that much added and, below 20, another was
-  trapped on the tightest frame with one pixel more. That no larger player has a route is only tested.
+  trapped on the tightest frame with one pixel more. That no larger player has a route is only
+  tested.
 - A summary says that all its fights passed exactly if each has the room that's needed, and no fight
   is worse than that of its worst seed. Which fights it's given, and the exit code, are only tested.
 - A turn or an acceleration plans equal steps, to the thousandth, that end exactly on its target.
