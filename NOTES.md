@@ -2,6 +2,9 @@
 
 ## Open questions about the spec
 
+- **Does a fight that calls `variant` get an `any seed` line?** It draws no random number, but such a
+  line could be false (rule 12). We decided that a survey treats a call as it does a draw, even if
+  it changes nothing. The exception is an N that rounds down to 1, which gives 0 with every seed.
 - **Does difficulty scale a script by itself?** We decided that it doesn't. Any number in a script
   can use `difficulty` or `scale(easy, hard)`, so the designer says what gets harder, and by how
   much. Scaling every wait, turn and speed alike would only change the tempo.
@@ -31,6 +34,10 @@
     stays more than R pixels clear of every projectile at every moment. `--roomiest` shows one.
 11. Each line of a survey agrees with `dodge` on that fight alone, whatever was surveyed before it.
 12. A line that says `any seed` is true of every seed.
+13. Within one fight, `variant(N)` has the same value for the same N, in every projectile and on
+    every frame.
+14. `variant` draws no random number, so the draws after it are the same as if its value had been
+    written there.
 
 ## Other rules
 
@@ -45,6 +52,7 @@ Scripts
 - A launch draws for its parameters in the order that their pattern lists them, and then for `x`,
   `y`, `heading`, `speed` and `size`, however it's written. An amount draws before its `over`, and an
   expression from left to right. `random(n, n)` draws nothing, and nor does what `and` or `or` skips.
+- `variant(N)` is exact for every seed. A `random` in N still draws.
 - A turn or an acceleration takes its first step on the frame that starts it, and replaces one
   that's under way. A negative speed moves backward. `turn to` the opposite heading goes clockwise.
 - `aim` is down if the player is exactly on the projectile. In a replay, the player moves first.
@@ -80,7 +88,7 @@ Hits and routes
 Surveys
 - `--seeds` needs both ends, so one seed is `3..3`. A difficulty that's listed twice is surveyed
   twice.
-- A fight that draws nothing gets its `any seed` line even if only one seed was asked for. Its
+- A fight that doesn't use its seed gets its `any seed` line even if only one seed was asked for. Its
   warning, its mistake and its summary name the lowest seed that was asked for.
 - A lost launch is warned of even if the fight goes on to aim on the same frame.
 - The tightest frame is 0 if one pixel more would touch the boss at the start.
