@@ -62,7 +62,8 @@ difficulty, it prints a line for each seed as soon as it's known, and then a sum
   the earlier frame is worse. Other ties go to the lowest seed.
 - If the fight draws no random number before the search at the player's own size ends, one line such
   as `difficulty 1, any seed: room 20 or more` replaces the seeds' lines, and takes no longer than
-  one of them. The summary still counts every seed.
+  one of them. The summary still counts every seed. A `variant(N)` counts as a draw here, if N is 2
+  or more.
 - Any other mistake in the script stops the survey. If it's met on a frame, its message ends with
   the fight, as in `(difficulty 2, seed 3)`. So does the warning of a lost launch, which comes once
   at most.
@@ -130,6 +131,9 @@ Numbers have three decimals, and are stored as whole thousandths. An expression 
 - `x`, `y`, `heading`, `speed`, `size`, `age` in frames, `frame`, and `aim`, the heading to the player
 - `difficulty`, and `scale(easy, hard)`, which is `easy` at difficulty 0 and `hard` at 1
 - `random(low, high)`, `sin`, `cos`, `abs`, `floor`, `min` and `max`
+- `variant(N)`, the remainder of the fight's seed divided by N, a whole number from 0 to N - 1. With
+  `variant(3)`, seeds 1, 2, 3 and 4 give 1, 2, 0 and 1, and seed -1 gives 2. It draws no random
+  number. N rounds down, and it's a mistake if that's less than 1
 
 ## What's proved, and what's tested
 

@@ -16,7 +16,7 @@ pub data Link { operator: Operator, operand: Expression }
 // What a script can read about its projectile and the world.
 pub type Reading = difficulty | frame | age | x | y | heading | speed | size | aim
 
-pub type Unary = negate | invert | sin | cos | abs | floor
+pub type Unary = negate | invert | sin | cos | abs | floor | variant
 pub type Binary = min | max | random | scale
 
 pub type Operator =
@@ -40,15 +40,17 @@ pub table Problem   | message: Str {
   negative_frames   | "a number of frames is negative"
   negative_size     | "a size is negative"
   backward_range    | "random's first number is above its second"
+  no_variants       | "variant's number is less than 1"
   too_many          | "this launch would make more than 1,000,000 projectiles"
   aims_at_no_player | "this aims at the player, and a route can't be searched for a pattern that aims"
-  needs_a_seed      | "this draws a random number, and there's no seed"
+  needs_a_seed      | "this depends on the seed, and there's none"
 }
 
 // All that an expression can see.
 pub data Context {
   variables: [Number],
   difficulty: Number,
+  seed: Int?,
   frame: Frames,
   age: Frames,
   position: Point,
@@ -71,7 +73,7 @@ pub spec fn Expression.outcome(self, context: Context, rng: Rng?) -> (Number, Rn
     :reading(reading) => (context.read(reading), rng)
     :unary(function, operand) => {
       (value, after) = operand.outcome(context, rng)
-      (function.apply(value), after)
+      (function.apply(value, context.seed), after)
     }
     :binary(function, first, second) => {
       (a, after_first) = first.outcome(context, rng)
@@ -118,7 +120,7 @@ pub fn Expression.evaluate(self, context: Context, edit rng: Rng?) -> Number fai
     :literal(value) => value
     :variable(slot) => context.variables[slot]
     :reading(reading) => context.read(reading)
-    :unary(function, operand) => function.apply(operand.evaluate(context, edit rng))
+    :unary(function, operand) => function.apply(operand.evaluate(context, edit rng), context.seed)
     :binary(function, first, second) => {
       a = first.evaluate(context, edit rng)
       b = second.evaluate(context, edit rng)
@@ -162,7 +164,7 @@ fn truth(is_true: Bool) -> Number {
 
 fn product(a: Number, b: Number) -> Number { number.multiply(a, b) else fail Problem.out_of_range }
 
-fn Unary.apply(self, value: Number) -> Number {
+fn Unary.apply(self, value: Number, seed: Int?) -> Number {
   match self {
     :negate => -value
     :invert => truth(value == 0)
@@ -170,7 +172,17 @@ fn Unary.apply(self, value: Number) -> Number {
     :cos => geometry.times_cosine(number.one, value)
     :abs => value.abs()
     :floor => value.round_down(number.one)
+    :variant => variant(value, seed)
   }
+}
+
+// A seed can be far too large for a Number, so it's divided as a whole number.
+fn variant(count: Number, seed: Int?) -> Number {
+  choices = count.floor_div(number.one)
+  if choices < 1 { fail Problem.no_variants }
+  if choices == 1 { return 0 }  // Every seed gives this, so it needs none.
+
+  (seed else fail Problem.needs_a_seed).floor_mod(choices) * number.one
 }
 
 fn Binary.apply(self, a: Number, b: Number, difficulty: Number, edit rng: Rng?) -> Number {

@@ -9,6 +9,7 @@ fn value_of(source: Str, player: Point? = none, seed: Int? = 1) -> Text {
   context = Context {
     variables: [3000],
     difficulty: 250,
+    seed,
     frame: 7,
     age: 2,
     position: Point { x: 10_000, y: 20_000 },
@@ -59,6 +60,29 @@ test "random includes its first number, and leaves out its second" {
   expect value_of("random(4, 4)") == "4"
 }
 
+test "variant cycles through its choices as the seed goes up, and carries on below 0" {
+  cycle = List.filled_by(9, at => value_of("variant(3)", seed: at - 4))
+  expect cycle.join(" ") == "2 0 1 2 0 1 2 0 1"
+}
+
+test "variant is exact for the largest seeds and the most choices" {
+  (seed, count, expected) = each(
+    (Int.max_value(), 97, "78"),
+    (Int.max_value(), 1_000_000_000, "854775807"),
+    (Int.min_value(), 3, "1"),
+    (Int.min_value(), 1_000_000_000, "145224192"),
+    (-1, 1_000_000_000, "999999999"),
+  )
+  expect value_of("variant({count})", seed: seed) == expected
+}
+
+test "variant's number is any expression, which rounds down and has to be at least 1" {
+  expect value_of("variant(depth + 1.999)", seed: 7) == "3"
+  expect value_of("variant(variant(5))", seed: 13) == "1"
+  expect value_of("variant({each("1", "1.999")})", seed: 7) == "0"
+  expect value_of("variant({each("0.999", "0", "-0.001", "-3")})") fails Problem.no_variants
+}
+
 test "a value that can't be worked out is a problem" {
   expect value_of(each("1 / 0", "1 % 0")) fails Problem.division_by_zero
   expect value_of("random(2, 1)") fails Problem.backward_range
@@ -88,7 +112,7 @@ test "long and deep expressions don't overflow the stack" {
   expect value_of(each("(", "-", "not ", "abs(").repeat(100_000)) fails TooDeep {}
 }
 
-test "with no seed, only a draw is a problem" {
+test "with no seed, `random` is only a problem if it draws" {
   expect value_of("random(4, 4) + (0 and random(0, 1))", seed: none) == "4"
   expect value_of(
     each("random(0, 0.001)", "0 * random(0, 1)", "random(0, 1) + aim"),
@@ -96,4 +120,10 @@ test "with no seed, only a draw is a problem" {
   ) fails Problem.needs_a_seed
   expect value_of("aim + random(0, 1)", seed: none) fails Problem.aims_at_no_player
   expect value_of("random(2, 1)", seed: none) fails Problem.backward_range
+}
+
+test "with no seed, `variant` is only a problem if there's a choice" {
+  expect value_of("variant(1.999) + (0 and variant(2))", seed: none) == "0"
+  expect value_of(each("variant(2)", "0 * variant(3)"), seed: none) fails Problem.needs_a_seed
+  expect value_of("variant(0)", seed: none) fails Problem.no_variants
 }

@@ -9,7 +9,7 @@ import ./script { Action, Change, Launch, Script }
 import ./track { Track }
 
 // What's the same for every projectile in a frame.
-pub data Conditions { frame: Frames, difficulty: Number, player: Point? }
+pub data Conditions { frame: Frames, difficulty: Number, seed: Int?, player: Point? }
 
 spec fn Conditions.without_player(self) -> Conditions { Conditions { ..self, player: none } }
 
@@ -367,6 +367,7 @@ fn Projectile.context(self, now: Conditions) -> Context {
   Context {
     variables: @variables,
     difficulty: now.difficulty,
+    seed: now.seed,
     frame: now.frame,
     age: @age,
     position: @position,

@@ -40,7 +40,7 @@ pub fn judge(fight: Fight, goal: Goal, warn: fn(Loss?)) -> Verdict {
   }
 }
 
-// Returns none if the fight draws a random number before its search ends, so that seeds may matter.
+// Returns none if the fight uses its seed, for a draw or a variant, before its search ends.
 pub fn judge_any_seed(fight: Fight, goal: Goal, warn: fn(Loss?)) -> Verdict? {
   judge(Fight { ..fight, seed: none }, goal, warn) catch Fault { problem: :needs_a_seed, .. } {
     none

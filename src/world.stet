@@ -13,7 +13,7 @@ import ./track { Track }
 const max_projectiles = 1_000_000
 
 // All that decides how a fight goes, apart from where the player is. If there's no seed, drawing a
-// random number is a fault.
+// random number or choosing among variants is a fault.
 pub data Fight { script: Script, difficulty: Number, seed: Int? }
 
 pub type World {
@@ -46,6 +46,7 @@ pub fn World.new(fight: Fight, player: Point?) -> World uses nothing {
   origin = Context {
     variables: [],
     difficulty: fight.difficulty,
+    seed: fight.seed,
     frame: 0,
     age: 0,
     position: Point { x: 120 * number.one, y: 60 * number.one },
@@ -109,7 +110,13 @@ pub fn World.next(take self, fight: Fight, player: Point?) -> World uses nothing
   claim if succeeds { result.frame == old @frame + 1 }
 
   // The next frame has every survivor and then every child, untouched, and nothing else.
-  spec conditions = Conditions { frame: old @frame + 1, difficulty: fight.difficulty, player }
+  spec conditions = Conditions {
+    frame: old @frame + 1,
+    difficulty: fight.difficulty,
+    seed: fight.seed,
+    player,
+  }
+
   claim if succeeds {
     @round_of(@projectiles.size, fight.script, conditions) is some(round)
       and result.projectiles == round.actors.filter(each => not each.is_gone()) + round.children
@@ -127,7 +134,7 @@ pub fn World.next(take self, fight: Fight, player: Point?) -> World uses nothing
   // A frame that doesn't aim goes the same way wherever the player is.
   claim if (old self).next(fight, none) returns alone { succeeds and identical(result, alone) }
 
-  now = Conditions { frame: @frame + 1, difficulty: fight.difficulty, player }
+  now = Conditions { frame: @frame + 1, difficulty: fight.difficulty, seed: fight.seed, player }
   (alive, launched_before) = (@projectiles.size, @launched)
   var rng = @rng, projectiles = take @projectiles, children = List<Projectile>()
   var tracks = take @tracks, first_loss = @first_loss

@@ -37,7 +37,13 @@ proof fn next_ignores_seed(world: World, fight: Fight) {
   }
 
   if world.next(fight, none) returns _ {
-    now = Conditions { frame: world.frame + 1, difficulty: fight.difficulty, player: none }
+    now = Conditions {
+      frame: world.frame + 1,
+      difficulty: fight.difficulty,
+      seed: fight.seed,
+      player: none,
+    }
+
     round_ignores_seed(world, world.projectiles.size, fight.script, now)
   }
 }
