@@ -692,7 +692,23 @@ test "a draw counts on frame 0, before an aim, and on any grid that's searched" 
   expect result.stdout.lines()[0] == "difficulty 1, {line}"
 }
 
-// Each `?` stands for a draw. Most statements depend on the difficulty, on a draw, or on neither.
+test "a variant counts as a draw in a survey, if it's reached and has a choice" with scenarios {
+  (boss, line) = each(
+    (`(a = variant(2)) {}`, "seed 1: room 20 or more"),
+    (`{ launch ball } pattern ball { turn 0 * variant(2) }`, "seed 1: room 20 or more"),
+    (`{ turn variant(2) + aim }`, "seed 1: aims on frame 1"),
+    (`{ turn aim + variant(2) }`, "any seed: aims on frame 1"),
+    (`{ wait 8 turn variant(2) }`, "seed 1: room 20 or more"),
+    (`{ wait 9 turn variant(2) }`, "any seed: room 20 or more"),
+    (`{ turn variant(1 + difficulty) }`, "seed 1: room 20 or more"),
+    (`{ turn variant(1.999) }`, "any seed: room 20 or more"),
+  )
+  result = sparks("survey fight -d 1 --seed 1 --frames 9", "pattern main {boss}")
+  expect result.stdout.lines()[0] == "difficulty 1, {line}"
+}
+
+// Each `?` stands for a value from 0 to 1 that the seed decides. Most statements depend on the
+// difficulty, on the seed, or on neither.
 fn any_survey_script(edit rng: random.Rng) -> Text {
   var body = ""
   for _ in 0..rng.between(1, 6) {
@@ -730,11 +746,11 @@ fn model_line(script: Str, options: Str) -> (Text, (Int, Int))? {
 }
 
 // Works out a survey of seeds -1 to 1, with a need of 5, from separate runs of plain `dodge`.
-fn model_survey(template: Str, difficulties: [Str], search: Str) -> CommandResult {
-  script = template.replace("?", "random(0, 1)")
+fn model_survey(template: Str, seeded: Str, difficulties: [Str], search: Str) -> CommandResult {
+  script = template.replace("?", seeded)
   var result = CommandResult {}
   for difficulty in difficulties {
-    // If a draw were a mistake, `dodge` would report it exactly if it got that far.
+    // If using the seed were a mistake, `dodge` would report it exactly if it got that far.
     drawn =
       sparks("dodge fight {search} -d {difficulty} --size 0", template.replace("?", "random(1, 0)"))
     draws = drawn.stderr.contains("random's first number")
@@ -768,6 +784,7 @@ fn model_survey(template: Str, difficulties: [Str], search: Str) -> CommandResul
 
 test "all that a survey prints follows from plain dodge on each fight alone" with scenarios {
   set_time_limit(120s)
+  seeded = each("random(0, 1)", "(variant(3) / 2)")
   var printed = List<Text>()
   for seed in 0..100 {
     var rng = random.new(seed)
@@ -775,9 +792,9 @@ test "all that a survey prints follows from plain dodge on each fight alone" wit
     search = "--frames {rng.between(2, 7)} --speed {rng.below(3) * 6} --grid 60"
     result = sparks(
       "survey fight {search} --size 0 --difficulties 1,0 --seeds -1..1 --need 5",
-      template.replace("?", "random(0, 1)"),
+      template.replace("?", seeded),
     )
-    expect result == model_survey(template, ["1", "0"], search)
+    expect result == model_survey(template, seeded, ["1", "0"], search)
     printed.push(result.stdout + result.stderr)
   }
 

@@ -110,3 +110,34 @@ test "a statement draws once for each `random`, even if it has no effect" (seed:
     expect speeds_on(1, source, seed) == [draws(seed)[1]]
   }
 }
+
+type Choices = Int where 1 <= it <= 1_000_000_000
+
+// Each `#` is the same variant, in every place that a value can go.
+const varied = `
+  pattern main(first = #, a = ?) {
+    forever {
+      launch shell(speed: ? / 100, size: # % 9, given: #)
+      turn # - ? over # % 3
+      if # % 2 { accelerate ? / 100 }
+      wait # % 2
+    }
+  }
+  pattern shell(given, late = #, b = ?) { repeat 1 + # % 2 { turn ? - # wait 1 } let last = # }
+  `
+
+test "a fight goes as if each variant's value had been written there" (
+  seed: Int,
+  choices: Choices,
+) {
+  value = (seed % choices + choices) % choices
+  for frame in 0..6 {
+    expect alive_on(frame, varied.replace("#", "variant({choices})"), seed)
+      == alive_on(frame, varied.replace("#", "{value}"), seed)
+  }
+}
+
+test "a draw in a variant's number still counts" (seed: Int) {
+  source = `pattern main { launch main(speed: 0 * variant(1 + ?) + ?) vanish }`
+  expect speeds_on(1, source, seed) == [draws(seed)[1]]
+}
