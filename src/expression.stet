@@ -61,6 +61,7 @@ pub data Context {
 }
 
 pub spec fn Context.without_player(self) -> Context { Context { ..self, player: none } }
+pub spec fn Context.without_seed(self) -> Context { Context { ..self, seed: none } }
 
 pub fn in_range(value: Int) -> Number { Number.of(value) else fail Problem.out_of_range }
 
@@ -276,7 +277,8 @@ proof fn chain_ignores_player(value: Number, links: [Link], at: Int, context: Co
 
 // An expression that has a value with no seed has that value with any, and draws nothing.
 pub proof fn ignores_seed(expression: Expression, context: Context, rng: Rng?) {
-  claim if expression.outcome(context, none) returns (value, after) {
+  spec unseeded = context.without_seed()
+  claim if expression.outcome(unseeded, none) returns (value, after) {
     after is none and identical(expression.outcome(context, rng), (value, rng))
   }
 
@@ -288,20 +290,21 @@ pub proof fn ignores_seed(expression: Expression, context: Context, rng: Rng?) {
 
   if expression is :chain(first, links) {
     ignores_seed(first, context, rng)
-    if first.outcome(context, none) returns (value, _) {
+    if first.outcome(unseeded, none) returns (value, _) {
       chain_ignores_seed(value, links, 0, context, rng)
     }
   }
 }
 
 proof fn chain_ignores_seed(value: Number, links: [Link], at: Int, context: Context, rng: Rng?) {
-  claim if chained(value, links, at, context, none) returns (total, after) {
+  spec unseeded = context.without_seed()
+  claim if chained(value, links, at, unseeded, none) returns (total, after) {
     after is none and identical(chained(value, links, at, context, rng), (total, rng))
   }
 
   if 0 <= at < links.size {
     ignores_seed(links[at].operand, context, rng)
-    if links[at].operand.outcome(context, none) returns (operand, _)
+    if links[at].operand.outcome(unseeded, none) returns (operand, _)
         and links[at].operator.apply(value, operand) returns next {
       chain_ignores_seed(next, links, at + 1, context, rng)
     }

@@ -1,6 +1,8 @@
 // Why a projectile that can act with no seed does the same with any, and draws nothing.
 part of projectile
 
+pub spec fn Conditions.without_seed(self) -> Conditions { Conditions { ..self, seed: none } }
+
 pub proof fn act_ignores_seed(
   actor: Projectile,
   script: Script,
@@ -9,16 +11,17 @@ pub proof fn act_ignores_seed(
   rng: Rng?,
   loss: Loss?,
 ) {
-  require actor.after_acting(script, now, room, none, loss) is not none
+  require actor.after_acting(script, now.without_seed(), room, none, loss) is not none
   require actor.after_acting(script, now, room, rng, loss) is not none
-  claim actor.after_acting(script, now, room, none, loss) is some((moved, children, unused, lost))
+  claim actor.after_acting(script, now.without_seed(), room, none, loss)
+      is some((moved, children, unused, lost))
     and unused is none
     and identical(
       actor.after_acting(script, now, room, rng, loss),
       some((moved, children, rng, lost)),
     )
 
-  spec unseeded = Projectile.act.given(actor, script, now, room, none, loss).passes()
+  spec unseeded = Projectile.act.given(actor, script, now.without_seed(), room, none, loss).passes()
   spec seeded = Projectile.act.given(actor, script, now, room, rng, loss).passes()
   passes_ignore_seed(actor, script, now, room, rng, loss, unseeded)
   passes_ignore_seed(actor, script, now, room, rng, loss, seeded)
@@ -35,25 +38,28 @@ proof fn passes_ignore_seed(
   loss: Loss?,
   n: Int,
 ) {
-  require actor.after_acting(script, now, room, none, loss) is not none
+  require actor.after_acting(script, now.without_seed(), room, none, loss) is not none
   require actor.after_acting(script, now, room, rng, loss) is not none
   require n >= 0
-  require Projectile.act.given(actor, script, now, room, none, loss).reaches(n)
+  require Projectile.act.given(actor, script, now.without_seed(), room, none, loss).reaches(n)
     or Projectile.act.given(actor, script, now, room, rng, loss).reaches(n)
-  claim n <= Projectile.act.given(actor, script, now, room, none, loss).passes()
+  claim n <= Projectile.act.given(actor, script, now.without_seed(), room, none, loss).passes()
   claim n <= Projectile.act.given(actor, script, now, room, rng, loss).passes()
-  claim Projectile.act.given(actor, script, now, room, none, loss).after(n).rng is none
+  claim Projectile.act.given(actor, script, now.without_seed(), room, none, loss).after(n).rng
+      is none
     and identical(Projectile.act.given(actor, script, now, room, rng, loss).after(n).rng, rng)
     and Projectile.act.given(actor, script, now, room, rng, loss).after(n).self
-      == Projectile.act.given(actor, script, now, room, none, loss).after(n).self
+      == Projectile.act.given(actor, script, now.without_seed(), room, none, loss).after(n).self
     and Projectile.act.given(actor, script, now, room, rng, loss).after(n).children
-      == Projectile.act.given(actor, script, now, room, none, loss).after(n).children
+      == Projectile.act.given(actor, script, now.without_seed(), room, none, loss).after(n).children
     and Projectile.act.given(actor, script, now, room, rng, loss).after(n).first_loss
-      == Projectile.act.given(actor, script, now, room, none, loss).after(n).first_loss
+      == Projectile.act.given(actor, script, now.without_seed(), room, none, loss)
+        .after(n).first_loss
 
   if n > 0 {
     passes_ignore_seed(actor, script, now, room, rng, loss, n - 1)
-    before = Projectile.act.given(actor, script, now, room, none, loss).after(n - 1).self
+    before =
+      Projectile.act.given(actor, script, now.without_seed(), room, none, loss).after(n - 1).self
     code = script.patterns[actor.pattern].code
     if code.get(before.next_instruction) is some(instruction) {
       ready = Projectile { ..before, next_instruction: before.next_instruction + 1 }
@@ -69,7 +75,8 @@ proof fn perform_ignores_seed(
   now: Conditions,
   rng: Rng?,
 ) {
-  claim if actor.after_performing(action, script, now, none) is some((changed, child, unused))
+  claim if actor.after_performing(action, script, now.without_seed(), none)
+        is some((changed, child, unused))
       and actor.after_performing(action, script, now, rng) is some(seeded) {
     unused is none and identical(seeded, (changed, child, rng))
   }
@@ -90,7 +97,7 @@ proof fn perform_ignores_seed(
 }
 
 pub spec fn launches_alike(script: Script, order: Launch, launcher: Context, rng: Rng?) -> Bool {
-  (child, unused) = after_launching(script, order, launcher, none) else return true
+  (child, unused) = after_launching(script, order, launcher.without_seed(), none) else return true
   seeded = after_launching(script, order, launcher, rng) else return true
   unused is none and identical(seeded, (child, rng))
 }
@@ -98,13 +105,13 @@ pub spec fn launches_alike(script: Script, order: Launch, launcher: Context, rng
 pub proof fn launch_ignores_seed(script: Script, order: Launch, launcher: Context, rng: Rng?) {
   claim launches_alike(script, order, launcher, rng)
 
-  if after_launching(script, order, launcher, none) is not none
+  if after_launching(script, order, launcher.without_seed(), none) is not none
       and after_launching(script, order, launcher, rng) is not none {
     prove every n in 0..order.arguments.size + 1 {
-      launch.given(script, order, launcher, none).after(n).rng is none
+      launch.given(script, order, launcher.without_seed(), none).after(n).rng is none
         and identical(launch.given(script, order, launcher, rng).after(n).rng, rng)
         and launch.given(script, order, launcher, rng).after(n).variables
-          == launch.given(script, order, launcher, none).after(n).variables
+          == launch.given(script, order, launcher.without_seed(), none).after(n).variables
     } by {
       if n > 0 {
         expression.ignores_seed(order.arguments[n - 1], launcher, rng)

@@ -49,14 +49,14 @@ proof fn next_ignores_seed(world: World, fight: Fight) {
 }
 
 proof fn round_ignores_seed(world: World, count: Int, script: Script, now: Conditions) {
-  claim if world.without_seed().round_of(count, script, now) is some(common)
+  claim if world.without_seed().round_of(count, script, now.without_seed()) is some(common)
       and world.round_of(count, script, now) is some(round) {
     identical(Round { ..round, rng: none }, common)
   }
 
   if count > 0 {
     round_ignores_seed(world, count - 1, script, now)
-    if world.without_seed().round_of(count, script, now) is not none
+    if world.without_seed().round_of(count, script, now.without_seed()) is not none
         and world.round_of(count, script, now) is not none
         and world.round_of(count - 1, script, now) is some(earlier) {
       room = max(1_000_000 - world.projectiles.size - earlier.children.size, 0)
