@@ -158,6 +158,9 @@ unless the script has a mistake is only tested.
 - A launch works out its parameters, `x`, `y`, `heading`, `speed` and `size` in that order, and an
   expression goes from left to right. Projectiles act oldest first, and each gets the random
   generator as the one before left it.
+- `variant(N)` is the exact remainder for every seed, from 0 to N - 1, or a mistake if N is below 1.
+  It draws nothing, and every expression on every frame sees the fight's seed. That the fight gets
+  its seed from `--seed` or a route's heading is only tested.
 - A fight that runs with no player goes exactly the same way wherever the player is, so the replay
   of any route meets the same projectiles. `dodge` only shows a route for a fight that runs that way.
   That `aim` stops such a run is only tested.
@@ -188,9 +191,10 @@ Writing that room into the text is only tested.
   that grid. It's compared with a model that tries every move, on 4,500 short fights and one of 600
   frames. That one and 2,000 of the others have the usual grid and speed, and small projectiles.
 - Each line of a survey agrees with `dodge` on that fight alone. All that 100 short surveys print is
-  worked out again from runs of plain `dodge`, and so is the room of 300 more fights.
+  worked out again from runs of plain `dodge`, once with `random` and once with `variant`, and so is
+  the room of 300 more fights.
 - A seed repeats exactly from one version to the next. Tests pin the numbers of seven seeds, which
   part of a script gets each draw, and two long runs. The compiler does check that a frame uses no
   clock, file or outside randomness.
 - Reading scripts, routes and headings, the lines of mistakes, `wait`, `if` and the loops, the other
-  operators and the functions, the snapshots and the options.
+  operators and functions, the snapshots and the options.

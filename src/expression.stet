@@ -116,6 +116,9 @@ pub fn Expression.evaluate(self, context: Context, edit rng: Rng?) -> Number fai
     succeeds and identical((result, rng), alone)
   }
 
+  // Each of its parts sees the same seed.
+  claim before Expression.evaluate(_, inner, _) { inner.seed == context.seed }
+
   proof ignores_player(self, context, rng)
   match self {
     :literal(value) => value
@@ -179,6 +182,9 @@ fn Unary.apply(self, value: Number, seed: Int?) -> Number {
 
 // A seed can be far too large for a Number, so it's divided as a whole number.
 fn variant(count: Number, seed: Int?) -> Number {
+  // It's always one of the choices, so a script that has a branch for each takes one of them.
+  claim if succeeds { result % 1000 == 0 and 0 <= result <= count - 1000 }
+
   choices = count.floor_div(number.one)
   if choices < 1 { fail Problem.no_variants }
   if choices == 1 { return 0 }  // Every seed gives this, so it needs none.
@@ -236,6 +242,20 @@ fn Operator.apply(self, a: Number, b: Number) -> Number {
     :divide | :remainder if b == 0 => fail Problem.division_by_zero
     :divide => number.divide(a, b) else fail Problem.out_of_range
     :remainder => a.floor_mod(b)
+  }
+}
+
+// `variant(N)` depends on nothing but N and the seed, and leaves the generator as N left it.
+pub proof fn variant_goes_by_seed(count: Expression, context: Context, rng: Rng?) {
+  spec call = Expression.unary(:variant, count)
+  claim if count.outcome(context, rng) returns (n, after) and context.seed is some(seed) {
+    if n < 1000 {
+      call.outcome(context, rng) fails :no_variants
+    } else {
+      call.outcome(context, rng) returns (value, unused)
+        and value == seed.floor_mod(n / 1000) * 1000
+        and identical(unused, after)
+    }
   }
 }
 

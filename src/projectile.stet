@@ -194,6 +194,9 @@ pub fn Projectile.act(
   claim if succeeds { @position == (old @position).moved(@heading, @speed) }
   claim if succeeds { @has_vanished == (old @has_vanished or ran_vanish()) }
 
+  // Every expression sees the seed that the whole frame shares, so all agree on its variants.
+  claim before Expression.evaluate(_, context, _) { context.seed == now.seed }
+
   // It returns every child, just as `launch` made it.
   claim if succeeds { result == children_so_far() }
   claim if succeeds {

@@ -2,7 +2,7 @@
 part world_lemmas
 
 import random { Rng }
-import ./expression { Context }
+import ./expression { Context, Expression }
 import ./geometry { Point }
 import ./number { Frames, Number }
 import ./projectile { Conditions, Fault, Loss, Projectile }
@@ -42,6 +42,7 @@ pub fn World.new(fight: Fight, player: Point?) -> World uses nothing {
   }
 
   claim if World.new(fight, none) returns alone { succeeds and identical(result, alone) }
+  claim before Expression.evaluate(_, context, _) { context.seed == fight.seed }
 
   origin = Context {
     variables: [],
