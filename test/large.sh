@@ -64,3 +64,18 @@ grep -qx '# room 4, tightest on frame 121' route
 timeout 60 "$PROGRAM" survey "$examples/pinwheel.sparks" -d 1 --seeds 1..1000 > out
 grep -q '^difficulty 1, any seed: room ' out
 grep -qx 'difficulty 1: passed 1000 of 1000, worst seed 1' out
+
+# A million projectiles each work out the variant of the lowest seed. Any that disagree vanish.
+cat > choir <<'END'
+pattern main { repeat 999999 { launch voice } }
+pattern voice { forever { if variant(1000000000) != 145224192 { vanish } } }
+END
+"$PROGRAM" run choir --seed -9223372036854775808 --frames 10 --show counts > out
+grep -qx 'frame 10: 1000000 alive (main 1, voice 999999)' out
+
+# Of the most seeds that a survey takes, only the last gets the variant with no route.
+echo 'pattern main { if variant(1000) == 807 { launch main(y: 210) } }' > ambush
+code=0
+"$PROGRAM" survey ambush -d 1 --seeds 9223372036854774808..9223372036854775807 --frames 1 > out || code=$?
+[ "$code" = 1 ]
+grep -qx 'difficulty 1: passed 999 of 1000, worst seed 9223372036854775807' out
