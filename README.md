@@ -137,15 +137,21 @@ Numbers have three decimals, and are stored as whole thousandths. An expression 
 
 ## What's proved, and what's tested
 
-**Proved.** These are about a compiled script, on the frames that finish. That a frame finishes
-unless the script has a mistake is only tested.
+**Proved.** The proofs start once the script, the route and the options have been read, and cover
+the frames that finish. That a frame finishes unless the script has a mistake is only tested, and so
+are the printing of each answer and the exit code.
 
-- When `replay` reaches a verdict, the player survives exactly if, on every frame, they stay on the
-  field, move no further than their speed, and touch no projectile at any moment since the frame
-  before. Otherwise it names the first bad frame. Which mishap and projectile it names is only tested.
-  The player is at each waypoint on its frame, but where they are on other frames is only tested.
-- The moves that can hit are exactly those of the projectiles that didn't vanish, including a move
-  out of play. A new projectile can only hit where it starts, on the frame of its launch.
+Replays and hits
+
+- `replay` passes a route exactly if, on every frame, the player stays on the field, moves no further
+  than their speed, and touches no projectile at any moment since the frame before. Otherwise it
+  names the first bad frame. What it says went wrong there is only tested.
+- The player is at each waypoint on its frame. Where they are between waypoints is only tested.
+- Every move of a projectile can hit, even one that takes it out of play, but not on the frame that
+  it vanishes. On the frame of its launch, a projectile can only hit where it starts.
+
+Projectiles
+
 - On the frame of its launch, a child has the position, heading, speed, size and parameters that its
   `launch` worked out, and has run none of its script. It starts that on the next frame, and acts
   once on each frame that it's alive. Which values it inherits is only tested.
@@ -153,43 +159,54 @@ unless the script has a mistake is only tested.
   projectile is only removed if it vanishes or moves over 60 pixels, and over its size, past an
   edge. So none is dropped while it covers any of the field.
 - No frame has over 1,000,000 projectiles. That exactly that many are allowed is only tested.
-- A frame on which a launch makes nothing has a record of a lost launch. That the warning is printed,
-  once, with the right line and frame, is only tested.
-- A launch works out its parameters, `x`, `y`, `heading`, `speed` and `size` in that order, and an
-  expression goes from left to right. Projectiles act oldest first, and each gets the random
-  generator as the one before left it.
-- `variant(N)` is the exact remainder for every seed, from 0 to N - 1, or a mistake if N is below 1.
-  It draws nothing, and every expression on every frame sees the fight's seed. That the fight gets
-  its seed from `--seed` or a route's heading is only tested.
-- A fight that runs with no player goes exactly the same way wherever the player is, so the replay
-  of any route meets the same projectiles. `dodge` only shows a route for a fight that runs that way.
-  That `aim` stops such a run is only tested.
-- A fight that runs with no seed has the same projectiles and moves with every seed, on each frame
-  that both runs finish. The rest of why an `any seed` line is true is only tested: that it comes
-  from such a run, that every seed gets as far, and that the search then has the same answer.
-- A room is only measured if a search found a route with that much added and, below 20, another was
-  trapped on the tightest frame with one pixel more. That no larger player has a route is only
-  tested.
-- A summary says that all its fights passed exactly if each has the room that's needed, and no fight
-  is worse than that of its worst seed. Which fights it's given, and the exit code, are only tested.
-- A turn or an acceleration plans equal steps, to the thousandth, that end exactly on its target.
-  Each move takes the next step, and no other kind of statement disturbs it. The sines and cosines
-  that turn a heading and a speed into a move are only tested.
-- `+ - * /` give the exact answer, rounded toward 0 to three decimals, or a mistake if it doesn't fit.
-- The search's index of a frame's projectiles reports a hit exactly if one touches the player at
-  some moment of their move. That the search asks it about the right moves is only tested.
+- If a launch makes nothing, the fight notes that a warning is due. That the warning comes once, with
+  the right line and frame, is only tested.
+- A turn or an acceleration goes in equal steps, to the thousandth, that end exactly on its target.
+  It's proved that each move takes the next step, and that no other kind of statement disturbs it.
+  That it lasts from one frame to the next is only tested, and so are the sines and cosines that
+  turn a heading and a speed into a move.
 
-**Checked on every call.** Before `dodge` shows a route, it reads its own text back and replays it.
-It's proved that no route is shown unless it passes that replay, starts where the player does, and
-lasts for all the frames that were asked for. `--roomiest` and `survey` do the same with the room
+Numbers and seeds
+
+- `+ - * /` give the exact answer, rounded toward 0 to three decimals, or a mistake if it doesn't fit.
+- Random numbers are drawn in a fixed order, from one sequence. Projectiles act oldest first, and an
+  expression goes from left to right. A launch works out its parameters, and then `x`, `y`,
+  `heading`, `speed` and `size`.
+- `variant(N)` is the exact remainder for every seed, from 0 to N - 1, or a mistake if N is below 1.
+  It draws nothing, and every expression on every frame sees the fight's seed. That this is the seed
+  that you gave, as an option or in a route's heading, is only tested.
+
+Searches and surveys
+
+- `dodge` only shows a route for a fight that goes exactly the same way wherever the player is, so
+  the replay of any route meets the same projectiles. That it refuses a fight which reads `aim`, even
+  to no effect, is only tested.
+- The search's shortcut for finding a hit gives the same answer as checking every projectile. That
+  the search asks it about the right moves is only tested.
+- An `any seed` line is true of every seed, but only part of that is proved. If a fight can run
+  without using its seed, then every seed gives the same projectiles and moves, on each frame that it
+  finishes. It's only tested that the line comes from such a fight, that every seed gets as far, and
+  that the search then has the same answer.
+- A room is measured by finding a route with that much added and, below 20, none with one pixel more.
+  It's only tested that a still larger player has none either, and that the room and the tightest
+  frame that are reported are the ones that were measured.
+- A summary says that all its fights passed exactly if each has the room that's needed, and no fight
+  is worse than that of its worst seed. Which fights it covers, and its count when some of them
+  fail, are only tested.
+
+**Checked on every call.** Before `dodge` shows a route, it reads its own waypoints back and replays
+them. It's proved that no route is shown unless it passes that replay, starts where the player does,
+and lasts for all the frames that were asked for. `--roomiest` and `survey` do the same with the room
 added to the player's size, so they find no room unless a route that far clear has passed a replay.
-Writing that room into the text is only tested.
+The check doesn't read the route's comments, so it's only tested that they give the right options
+and room.
 
 **Only tested**
 
 - The search finds a route whenever its grid or a multiple has one, and moves as little as it can on
-  that grid. It's compared with a model that tries every move, on 4,500 short fights and one of 600
-  frames. That one and 2,000 of the others have the usual grid and speed, and small projectiles.
+  that grid. If there's none, it names the first frame that no route survives. It's compared with a
+  model that tries every move, on 4,500 short fights and one of 600 frames. That one and 2,000 of the
+  others have the usual grid and speed, and small projectiles.
 - Each line of a survey agrees with `dodge` on that fight alone. All that 100 short surveys print is
   worked out again from runs of plain `dodge`, once with `random` and once with `variant`, and so is
   the room of 300 more fights.
