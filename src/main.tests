@@ -959,3 +959,41 @@ test "a survey gives each seed's variant its own line" with scenarios {
   expect sparks("survey fight -d 1 --seeds 0..2 --frames 20 --speed 0", two_lanes)
     == CommandResult { exit_code: 1, stdout: expected }
 }
+
+// A player who stays at the usual start is hit on frame 1 if the seed is even.
+const even_ambush = `pattern main { if variant(2) == 0 { launch b(y: 210) } } pattern b {}`
+
+test "a heading in the wrong order is refused" with scenarios {
+  route = """
+    # --seed 2 --difficulty 1 --speed 2 --size 1
+    frame 0 at 120,210
+    frame 10 at 120,210
+    """
+  expect sparks("replay fight route --show counts", even_ambush, route) == refused(
+    "route:1: expected a heading such as `# --difficulty 0.5 --seed 1 --speed 2 --size 1`"
+  )
+}
+
+test "an indented heading is read, and other dashes are only comments" with scenarios {
+  route = """
+    # -- phase one --
+    #----------
+      #--difficulty 1 --seed 2 --speed 2 --size 1
+    frame 0 at 120,210
+    frame 10 at 120,210
+    """
+  expected = """
+    frame 1: 2 alive (main 1, b 1)
+    failed on frame 1: the player at 120,210 was hit by b at 120,210
+
+    """
+  expect sparks("replay fight route --show counts", even_ambush, route)
+    == CommandResult { exit_code: 1, stdout: expected }
+}
+
+test "a heading after a waypoint or another heading is refused" with scenarios {
+  heading = "# --difficulty 1 --seed 2 --speed 2 --size 1"
+  first = each("frame 0 at 120,210", heading)
+  expect sparks("replay fight route", even_ambush, "{first}\n{heading}\nframe 10 at 120,210")
+    == refused("route:2: a heading has to come before every waypoint and any other heading")
+}
