@@ -997,3 +997,84 @@ test "a heading after a waypoint or another heading is refused" with scenarios {
   expect sparks("replay fight route", even_ambush, "{first}\n{heading}\nframe 10 at 120,210")
     == refused("route:2: a heading has to come before every waypoint and any other heading")
 }
+
+// The spaces and tabs on each side of a comment's `#`.
+data Margins { before: Gap, after: Gap }
+
+table Gap | text: Str {
+  tight   | ""
+  space   | " "
+  tab     | "\t"
+  mixed   | " \t  "
+}
+
+fn Margins.comment(self, text: Str) -> Text { "{@before.text}#{@after.text}{text}" }
+
+// Comments that look a little like a heading, and aren't one.
+table Note | text: Str {
+  empty    | ""
+  title    | "-- phase one --"
+  rule     | "----------"
+  dashes   | "--"
+  digit    | "--2 more to go"
+  one_dash | "-d 1"
+  quoted   | "# --seed 2"
+  prose    | "try --seed 2"
+}
+
+// Headings that don't have just the four options, in order.
+table BadHeading | text: Str {
+  reordered      | "--seed 2 --difficulty 1 --speed 2 --size 1"
+  partial        | "--seed 2"
+  extended       | "--difficulty 1 --seed 2 --speed 2 --size 1 --grid 6"
+  annotated      | "--difficulty 1 --seed 2 --speed 2 --size 1 # hard"
+  capital        | "--Difficulty 1 --seed 2 --speed 2 --size 1"
+  accented       | "--échelle 2"
+}
+
+// A waypoint may end in a comment that would be a heading on a line of its own.
+type RouteLine =
+  | waypoint(has_comment: Bool)
+  | blank(Gap)
+  | note(Margins, Note)
+  | heading(Margins, seed: u8)
+  | bad_heading(Margins, BadHeading)
+
+test "every heading in a route is either played or refused, with its line" (drawn: List<RouteLine>)
+    with scenarios {
+  var route = "", bare = "", seed: Int? = none, first_mistake: Int? = none
+  for index, line in drawn + [:waypoint(false), :waypoint(false)] {
+    is_at_top = bare.is_empty() and seed is none
+    if line is :bad_heading(_, _) or line is :heading(_, _) and not is_at_top {
+      first_mistake = first_mistake else index + 1
+    }
+
+    route.add(match line {
+      :waypoint(has_comment) => {
+        waypoint = "frame {bare.lines().size} at 120,210"
+        bare.add("{waypoint}\n")
+        if has_comment { "{waypoint} # --seed 2" } else { waypoint }
+      }
+      :blank(gap) => gap.text
+      :note(margins, note) => margins.comment(note.text)
+      :heading(margins, written) => {
+        seed = Int(written) + 2
+        margins.comment("--difficulty 0.5 --seed {Int(written) + 2} --speed 2 --size 1")
+      }
+      :bad_heading(margins, bad) => margins.comment(bad.text)
+    })
+
+    route.add("\n")
+  }
+
+  // What's printed shows the seed.
+  script = `pattern main { turn to variant(360) }`
+  result = sparks("replay fight route --show positions", script, route)
+  if first_mistake is some(line) {
+    expect result.exit_code == 2 and result.stdout == ""
+    expect result.stderr.starts_with("sparks: route:{line}: ") and result.stderr.contains("heading")
+  } else {
+    expect result
+      == sparks("replay fight route --show positions --seed {seed else 1}", script, bare)
+  }
+}
