@@ -38,6 +38,7 @@
     every frame.
 14. `variant` draws no random number, so the draws after it are the same as if its value had been
     written there.
+15. A replay never ignores a heading: it reads it, or refuses the route.
 
 ## Other rules
 
@@ -77,8 +78,8 @@ Hits and routes
   only touches at the very end of its move.
 - Between waypoints, a position rounds toward the earlier one, to the thousandth. So a slanting move
   that's written by hand at exactly the player's speed may be too fast on some frame.
-- A heading has its four options in `dodge`'s order and nothing else, but may have extra spaces after
-  `--difficulty`. A mistake in it is reported even if the command line gives all four.
+- A heading may have extra spaces or tabs between its words. A mistake in it is reported even if the
+  command line gives all four options. The letter that makes a comment a heading can be of any alphabet.
 - The grid passes through the player's start. The player waits on a point, or moves to one of its
   eight neighbors in the fewest whole frames that their speed allows. A route keeps to one grid.
 - The route that's shown is on the finest multiple of the grid that has one. It spends the fewest

@@ -25,10 +25,15 @@ Each takes `--seed` and `--difficulty`, and `--help` lists the rest. The exit co
 route, or a replay or a surveyed fight fails, and 2 for a mistake in a script, a route or an option.
 
 A route is a list of lines such as `frame 42 at 120,210`, from frame 0 on. The player moves evenly,
-in a straight line, from each to the next. The first line that begins `# --difficulty` is its
-heading, if it comes before those. It has to be in the form that `dodge` writes:
+in a straight line, from each of these waypoints to the next.
+
+A line that's only a comment is a **heading** if its text begins with `--` and a letter, whatever
+spaces or tabs surround the `#`. A heading has to have just these four options, in this order, and
+come before every waypoint and any other heading. Otherwise it's a mistake in the route.
 
     # --difficulty 0.5 --seed 1 --speed 2 --size 1
+
+Other comments, such as `# -- phase one --` or one after a waypoint on its line, aren't headings.
 
 ## Room
 

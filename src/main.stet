@@ -30,9 +30,11 @@ fn read_text(file: cli.File) -> Text {
 // Returns the route, and the options to play it with unless the command line gives others.
 fn read_route(file: cli.File) -> (Setup, Route) {
   text = read_text(file)
-  (setup.from_route(text) else setup.usual, route.parse(text)) catch e {
+  parsed = route.parse_file(text) catch e {
     fail Refusal { message: "{file.text()}:{e.line}: {e.message}" }
   }
+
+  (parsed.heading else setup.usual, parsed.route)
 }
 
 // A script's file, for messages about what happens as it runs. Each ends with `label`, by which a

@@ -2,12 +2,16 @@
 // the player moves evenly, in a straight line, from each of those waypoints to the next.
 import ./geometry { Point }
 import ./number { Frames }
+import ./setup { Setup }
 
 pub data Waypoint { frame: Frames, position: Point }
 
 pub type Route { pub readonly waypoints: List<Waypoint> }
   where waypoints.size > 0 and waypoints[0].frame == 0,
     every i in 1..waypoints.size { waypoints[i - 1].frame < waypoints[i].frame }
+
+// `heading` has the options that the route was found with, if its file gives them.
+pub data RouteFile { heading: Setup?, route: Route }
 
 pub data Mistake { line: Int, message: Text }
 
@@ -69,9 +73,20 @@ fn direction(from: Point, to: Point) -> Str {
   names[(to.y - from.y).sign() + 1][(to.x - from.x).sign() + 1]
 }
 
-pub fn parse(text: Str) -> Route {
-  var found: Route? = none
+pub fn parse(text: Str) -> Route { parse_file(text).route }
+
+pub fn parse_file(text: Str) -> RouteFile {
+  var heading: Setup? = none, found: Route? = none
   for index, line in text.lines() {
+    if only_comment(line) is some(comment) and setup.is_heading(comment) {
+      if heading is not none or found is not none {
+        fail mistake(index, "a heading has to come before every waypoint and any other heading")
+      }
+
+      heading = setup.parse(comment)
+        else fail mistake(index, "expected a heading such as `{setup.usual.heading()}`")
+    }
+
     content = without_comment(line)
     if content.is_blank() { continue }
 
@@ -87,10 +102,17 @@ pub fn parse(text: Str) -> Route {
     }
   }
 
-  found else fail mistake(0, "the route is empty")
+  route = found else fail mistake(0, "the route is empty")
+  RouteFile { heading, route }
 }
 
-pub fn without_comment(line: Str) -> Str { line.cut('#').0 }
+fn without_comment(line: Str) -> Str { line.cut('#').0 }
+
+// Returns the text of a line that's only a comment.
+fn only_comment(line: Str) -> Str? {
+  (before, comment) = line.cut('#')
+  if before.is_blank() { comment?.trim_start() } else { none }
+}
 
 fn parse_waypoint(line: Str) -> Waypoint? {
   ["frame", frame, "at", position] = line.words().list() else return none

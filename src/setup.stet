@@ -1,6 +1,6 @@
 // The options that a route was found with, and the line of its heading that gives them.
+import unicode
 import ./number { NonNegative, Number }
-import ./route { Mistake }
 
 // `speed` and `size` are the player's.
 pub data Setup { difficulty: Number, seed: Int, speed: NonNegative, size: NonNegative }
@@ -12,25 +12,16 @@ pub fn Setup.heading(self) -> Text {
     + " --speed {number.text(@speed)} --size {number.text(@size)}"
 }
 
-// Reads the text of a route. Returns none if it has no heading before its first waypoint.
-pub fn from_route(text: Str) -> Setup? {
-  for index, line in text.lines() {
-    if line.starts_with("# --difficulty") {
-      return parse_heading(line) else fail Mistake {
-        line: index + 1,
-        message: "expected a heading such as `{usual.heading()}`",
-      }
-    }
-
-    if not route.without_comment(line).is_blank() { break }
-  }
-
-  none
+// Whether a comment's text is meant as a heading, even if it's a wrong one.
+pub fn is_heading(comment: Str) -> Bool {
+  rest = comment.strip_prefix("--") else return false
+  rest.chars.first() is some(first) and unicode.is_letter(first)
 }
 
-fn parse_heading(line: Str) -> Setup? {
-  ["#", "--difficulty", difficulty, "--seed", seed, "--speed", speed, "--size", size] =
-    line.words().list() else return none
+// Reads the text of a heading, after its `#`.
+pub fn parse(comment: Str) -> Setup? {
+  ["--difficulty", difficulty, "--seed", seed, "--speed", speed, "--size", size] =
+    comment.words().list() else return none
   Setup {
     difficulty: try number.parse(difficulty),
     seed: try seed.to_int(),
