@@ -1078,3 +1078,40 @@ test "every heading in a route is either played or refused, with its line" (draw
       == sparks("replay fight route --show positions --seed {seed else 1}", script, bare)
   }
 }
+
+test "a survey refuses two difficulties, and doesn't skip the first" with scenarios {
+  script = `pattern main { if difficulty == 0 { launch b(y: 210) } } pattern b {}`
+  command = each(
+    "survey fight -d 0 --difficulty 1",
+    "survey fight --difficulty 0 -d 1",
+    "survey fight -d 0 -d 1",
+    "survey fight -d0 --difficulty=1",
+    "-d 0 survey fight -d 1",
+    "-d 0 -d 1 survey fight",
+  )
+  result = sparks("{command} --frames 5", script)
+  expect result.exit_code == 2 and result.stdout == ""
+  expect result.stderr.contains("--difficulty was given twice")
+}
+
+test "every command refuses each option that's given a value twice, even the same one"
+    with scenarios {
+  common: List<Text> = ["--difficulty 1", "--seed 1"]
+  searched: List<Text> = ["--frames 1", "--player 0,0", "--speed 1", "--size 1", "--grid 60"]
+  (command, options) = each(
+    ("run fight", common + ["--frames 1", "--every 1", "--show counts", "--player 0,0"]),
+    ("dodge fight", common + searched),
+    ("replay fight route", common + ["--speed 1", "--size 1", "--every 1", "--show counts"]),
+    ("survey fight", common + searched + ["--difficulties 0,1", "--seeds 1..2", "--need 1"]),
+  )
+  option = each(options)
+  result = sparks("{command} {option} {option}", `pattern main {}`, "frame 0 at 0,0")
+  expect result.exit_code == 2 and result.stdout == ""
+  expect result.stderr.contains("{option.cut(' ').0} was given twice")
+}
+
+test "a flag has no value to lose, so it may be repeated" with scenarios {
+  once = sparks("dodge fight --frames 1 --roomiest", blast)
+  expect once.exit_code == 0
+    and sparks("dodge fight --frames 1 --roomiest --roomiest", blast) == once
+}
