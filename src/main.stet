@@ -244,7 +244,7 @@ fn perform(options: Options) -> u8 {
 }
 
 fn main() -> u8 {
-  options = cli.read<Options>("sparks") catch e { return cli.report(e) }
+  options = cli.read<Options>("sparks", reject_repeats: true) catch e { return cli.report(e) }
   perform(options) catch refusal {
     io.report(2, "sparks: {system.unquoted_line(refusal.message)}")
   }
