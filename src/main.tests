@@ -1115,3 +1115,14 @@ test "a flag has no value to lose, so it may be repeated" with scenarios {
   expect once.exit_code == 0
     and sparks("dodge fight --frames 1 --roomiest --roomiest", blast) == once
 }
+
+test "a route that ends sooner than it says is refused" with scenarios {
+  route = """
+    # This route survives 11 frames. Replay it with these options:
+    # --difficulty 0.5 --seed 1 --speed 2 --size 1
+    frame 0 at 120,210
+    frame 10 at 120,210
+    """
+  expect sparks("replay fight route --show counts", `pattern main {}`, route)
+    == refused("route:1: this says that the route lasts until frame 11, but it ends on frame 10")
+}
