@@ -1126,3 +1126,49 @@ test "a route that ends sooner than it says is refused" with scenarios {
   expect sparks("replay fight route --show counts", `pattern main {}`, route)
     == refused("route:1: this says that the route lasts until frame 11, but it ends on frame 10")
 }
+
+// From 1,000 frames on, dodge writes its count with commas.
+test "a route of dodge's passes whole, and is refused if it's cut at any line" with scenarios {
+  set_time_limit(120s)
+  frames = each(0, 1, 2, 20, 999, 1000, 1234)
+  script = `
+    pattern main { forever { wait 9 launch ball(x: 120 + 60 * variant(2), y: 210) wait 500 } }
+    pattern ball { wait 9 vanish }
+    `
+  options = "--frames {frames} --seed 2 --speed 30 --grid 60{each("", " --roomiest")}"
+  lines = sparks("dodge fight {options}", script).stdout.lines()
+  for kept in 1..lines.size {
+    result = sparks("replay fight route", script, lines[..kept].join("\n"))
+    expect result.exit_code == 2 and result.stdout == ""
+    expect result.stderr.starts_with("sparks: route:1: ")
+  }
+
+  expect sparks("replay fight route --show counts", script, lines.join("\n")).stdout
+    .ends_with("survived to frame {frames}\n")
+}
+
+// A comment that says how many frames a route survives.
+data Boast { margins: Margins, frames: u16, has_commas: Bool, has_more_text: Bool }
+
+fn Boast.line(self) -> Text {
+  count = if @has_commas { Int(@frames).with_noun("frame") } else { "{@frames} frames" }
+  @margins.comment("This route survives {count}{if @has_more_text { ". Try it!" } else { "" }}\n")
+}
+
+test "a route is played exactly if it lasts as long as each comment at its top says" (
+  above: List<Boast>,
+  below: List<Boast>,
+  slack: i8,
+) with scenarios {
+  // The route ends near the furthest frame that's named. The player is hit at once, to save time.
+  last = max((above.map(each => Int(each.frames)).max() else 0) + Int(slack).sign(), 0)
+  (start, end) = ("frame 0 at 120,60\n", if last > 0 { "frame {last} at 120,60" } else { "" })
+  route = above.map(each => each.line()).join("") + start + below.map(each => each.line()).join("")
+  result = sparks("replay fight route", `pattern main {}`, route + end)
+  if above.find_where(each => each.frames > last) is some(index) {
+    said = "this says that the route lasts until frame {above[index].frames}"
+    expect result == refused("route:{index + 1}: {said}, but it ends on frame {last}")
+  } else {
+    expect result == sparks("replay fight route", `pattern main {}`, start + end)
+  }
+}
