@@ -39,6 +39,7 @@
 14. `variant` draws no random number, so the draws after it are the same as if its value had been
     written there.
 15. A replay never ignores a heading: it reads it, or refuses the route.
+16. A replay never passes a route that ends sooner than it says.
 
 ## Other rules
 
@@ -80,6 +81,8 @@ Hits and routes
   that's written by hand at exactly the player's speed may be too fast on some frame.
 - A heading may have extra spaces or tabs between its words. A mistake in it is reported even if the
   command line gives all four options. The letter that makes a comment a heading can be of any alphabet.
+- The N in `This route survives N frames` may have commas, as `dodge` writes from 1,000 on. Every such
+  comment before the first waypoint counts, and the first that the route falls short of is reported.
 - The grid passes through the player's start. The player waits on a point, or moves to one of its
   eight neighbors in the fewest whole frames that their speed allows. A route keeps to one grid.
 - The route that's shown is on the finest multiple of the grid that has one. It spends the fewest

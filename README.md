@@ -36,6 +36,9 @@ come before every waypoint and any other heading. Otherwise it's a mistake in th
 
 Other comments, such as `# -- phase one --` or one after a waypoint on its line, aren't headings.
 
+If a comment line before the first waypoint begins `This route survives N frames` (or `1 frame`), as
+`dodge`'s first line does, it's a mistake for the route to end before frame N. It may go on longer.
+
 ## Room
 
 A fight's **room** is the most whole pixels, up to 20, that can be added to the player's size with

@@ -76,7 +76,7 @@ fn direction(from: Point, to: Point) -> Str {
 pub fn parse(text: Str) -> Route { parse_file(text).route }
 
 pub fn parse_file(text: Str) -> RouteFile {
-  var heading: Setup? = none, found: Route? = none
+  var heading: Setup? = none, found: Route? = none, promises = List<(Int, Promise)>()
   for index, line in text.lines() {
     if only_comment(line) is some(comment) and setup.is_heading(comment) {
       if heading is not none or found is not none {
@@ -86,6 +86,8 @@ pub fn parse_file(text: Str) -> RouteFile {
       heading = setup.parse(comment)
         else fail mistake(index, "expected a heading such as `{setup.usual.heading()}`")
     }
+
+    if found is none and promise_in(line) is some(promise) { promises.push((index, promise)) }
 
     content = without_comment(line)
     if content.is_blank() { continue }
@@ -103,7 +105,30 @@ pub fn parse_file(text: Str) -> RouteFile {
   }
 
   route = found else fail mistake(0, "the route is empty")
+  for (index, promise) in promises {
+    if promise.is_kept_by(route) { continue }
+    said = "this says that the route lasts until frame {promise.digits}"
+    fail mistake(index, "{said}, but it ends on frame {route.last_frame()}")
+  }
+
   RouteFile { heading, route }
+}
+
+// How many frames a comment says that its route survives. That may be too many for an Int.
+data Promise { digits: Text }
+
+fn Promise.is_kept_by(self, route: Route) -> Bool {
+  @digits.parse_digits(10) is some(frames) and frames <= route.last_frame()
+}
+
+// Reads a line such as `# This route survives 1,200 frames`, with or without its commas.
+fn promise_in(line: Str) -> Promise? {
+  (count, some(noun)) =
+    (try (try only_comment(line)).strip_prefix("This route survives ")).cut(' ') else return none
+  digits = count.replace(",", "")
+  is_number = not digits.is_empty() and digits.bytes.all(byte => byte.is_digit())
+  is_of_frames = noun.starts_with(if digits == "1" { "frame" } else { "frames" })
+  if is_number and is_of_frames { Promise { digits } } else { none }
 }
 
 fn without_comment(line: Str) -> Str { line.cut('#').0 }

@@ -44,3 +44,22 @@ test "a mistake in a route is reported with its line" {
   line = each("frame -1 at 0,0", "frame 1 at 0", "frame 1 at 0,0 now", "frame 9999999999 at 0,0")
   expect parse("frame 0 at 0,0\n{line}") fails Mistake { line: 2, .. }
 }
+
+test "a route falls short of a count that's too large for any number" {
+  digits = each("1000000001", "9223372036854775808", "9".repeat(50))
+  expect parse(
+    "# This route survives {digits} frames\nframe 0 at 0,0\nframe 1000000000 at 0,0"
+  ) fails Mistake { line: 1, .. }
+}
+
+test "only a comment line that begins with those words says how long a route is" {
+  line = each(
+    "# Note: This route survives 9 frames",
+    "## This route survives 9 frames",
+    "# This route survives 9 waves",
+    "# This route survives all frames",
+    "# This route survives , frames",
+    "# This route survives 9",
+  )
+  expect parse("{line}\nframe 0 at 0,0 # This route survives 9 frames").last_frame() == 0
+}
