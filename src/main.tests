@@ -1172,3 +1172,26 @@ test "a route is played exactly if it lasts as long as each comment at its top s
     expect result == sparks("replay fight route", `pattern main {}`, start + end)
   }
 }
+
+test "a slanting move at exactly the player's speed isn't too fast" with scenarios {
+  route = """
+    # This route survives 10 frames. Replay it with these options:
+    # --difficulty 0.5 --seed 1 --speed 2 --size 1
+    frame 0 at 120,210
+    frame 13 at 130,234
+    frame 42 at 115,178
+    """
+  expect sparks("replay fight route --show counts", `pattern main {}`, route)
+    == CommandResult { stdout: "frame 42: 1 alive (main 1)\nsurvived to frame 42\n" }
+}
+
+test "a move that's the least bit too long fails on its first frame" with scenarios {
+  route = "frame 0 at 120,210\nframe 13 at 130,234\nframe 26 at 120,209.999\n"
+  expected = """
+    frame 14: 1 alive (main 1)
+    failed on frame 14: the player at 129.231,232.154 moved faster than their speed
+
+    """
+  expect sparks("replay fight route --show counts", `pattern main {}`, route)
+    == CommandResult { exit_code: 1, stdout: expected }
+}
