@@ -58,3 +58,30 @@ test "a route that leaves the field fails" {
   expect replay(boss_doing(""), path, Player { speed: 1, size: 0 }, _ => {}).mishap
     is some(:off_field)
 }
+
+type Offset = Int where -100_000 <= it <= 100_000
+type MoveFrames = Int where 1 <= it <= 200
+
+// The second move is tried at the least speed that's enough for it, and at a thousandth less.
+test "a move is too fast exactly if it's longer than the speed times its frames" (
+  dx: Offset,
+  dy: Offset,
+  rest: MoveFrames,
+  frames: MoveFrames,
+) {
+  var path = Route.starting_at(Point { x: 120_000, y: 120_000 })
+  path.add(route.Waypoint { frame: rest, position: path.position_on(0) })
+  path.add(route.Waypoint {
+    frame: rest + frames,
+    position: Point { x: 120_000 + dx, y: 120_000 + dy },
+  })
+
+  var speed = 0
+  while (speed * frames).pow(2) < dx * dx + dy * dy { speed += 1 }
+  enough = replay(boss_doing("vanish"), path, Player { speed, size: 0 }, _ => {})
+  expect enough.mishap is none and enough.world.frame == rest + frames
+  if speed == 0 { return }
+
+  short = replay(boss_doing("vanish"), path, Player { speed: speed - 1, size: 0 }, _ => {})
+  expect short.mishap is some(:too_fast) and short.world.frame == rest + 1
+}
