@@ -77,8 +77,8 @@ Hits and routes
   projectile on the frame of its launch, or from beyond the edge.
 - A projectile that moves out of play isn't on that frame, so its hit is "between frames" even if it
   only touches at the very end of its move.
-- Between waypoints, a position rounds toward the earlier one, to the thousandth. So a slanting move
-  that's written by hand at exactly the player's speed may be too fast on some frame.
+- Between waypoints, a position rounds toward the earlier one, to the thousandth. Hits go by those
+  positions, but the player's speed doesn't.
 - A heading may have extra spaces or tabs between its words. A mistake in it is reported even if the
   command line gives all four options. The letter that makes a comment a heading can be of any alphabet.
 - The N in `This route survives N frames` may have commas, as `dodge` writes from 1,000 on. Every such

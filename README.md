@@ -26,7 +26,8 @@ route, or a replay or a surveyed fight fails, and 2 for a mistake in a script, a
 It's a mistake to give an option a value twice, even the same value.
 
 A route is a list of lines such as `frame 42 at 120,210`, from frame 0 on. The player moves evenly,
-in a straight line, from each of these waypoints to the next.
+in a straight line, from each of these waypoints to the next. A move is too fast if its exact
+length is more than the player's speed times its frames, and then it fails on its first frame.
 
 A line that's only a comment is a **heading** if its text begins with `--` and a letter, whatever
 spaces or tabs surround the `#`. A heading has to have just these four options, in this order, and
@@ -152,9 +153,9 @@ are the printing of each answer and the exit code.
 
 Replays and hits
 
-- `replay` passes a route exactly if, on every frame, the player stays on the field, moves no further
-  than their speed, and touches no projectile at any moment since the frame before. Otherwise it
-  names the first bad frame. What it says went wrong there is only tested.
+- `replay` passes a route exactly if no move is longer than the player's speed times its frames, and
+  on every frame the player is on the field, and has touched no projectile at any moment since the
+  frame before. Otherwise it names the first bad frame. What it says went wrong there is only tested.
 - The player is at each waypoint on its frame. Where they are between waypoints is only tested.
 - Every move of a projectile can hit, even one that takes it out of play, but not on the frame that
   it vanishes. On the frame of its launch, a projectile can only hit where it starts.

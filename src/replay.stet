@@ -20,10 +20,19 @@ pub data Ending { world: World, mishap: Mishap? }
 spec fn squared(n: Int) -> Int { n * n }
 spec fn squared_distance(a: Point, b: Point) -> Int { squared(a.x - b.x) + squared(a.y - b.y) }
 
-// What it takes to get through one frame, by a move from one point to another.
+// Whether the move that's under way on this frame is no longer than the speed times its frames.
+spec fn keeps_to(speed: Int, route: Route, frame: Frames) -> Bool {
+  every i in 1..route.waypoints.size {
+    (from, to) = (route.waypoints[i - 1], route.waypoints[i])
+    if from.frame < frame <= to.frame {
+      squared_distance(from.position, to.position) <= squared(speed * (to.frame - from.frame))
+    }
+  }
+}
+
+// What else it takes to get through one frame, by a step from one point to another.
 spec fn is_safe(world: World, player: Player, from: Point, to: Point) -> Bool {
-  squared_distance(from, to) <= squared(player.speed)
-    and 0 <= to.x <= 240_000
+  0 <= to.x <= 240_000
     and 0 <= to.y <= 240_000
     and every each in world.projectiles {
       squared_distance(each.position, to) > squared(each.size + player.size)
@@ -43,13 +52,30 @@ pub spec fn is_safe_on(frame: Frames, fight: Fight, route: Route, player: Player
   require frame <= route.last_frame()
 
   world_on(frame, fight, route) returns world
+    and keeps_to(player.speed, route, frame)
     and is_safe(world, player, route.position_on(max(frame - 1, 0)), route.position_on(frame))
+}
+
+// This measures the whole move, since the positions on the way are rounded.
+fn is_too_fast(speed: NonNegative, route: Route, frame: Frames) -> Bool {
+  require frame <= route.last_frame()
+  claim result == not keeps_to(speed, route, frame)
+
+  (from, to) = route.move_on(frame)
+
+  proof are_never_too_far(from.position, to.position, speed * (to.frame - from.frame))
+  furthest = speed.checked_mul(to.frame - from.frame) else return false
+  not from.position.is_within(furthest, to.position)
+}
+
+// No two points are further apart than an Int can hold.
+proof fn are_never_too_far(a: Point, b: Point, distance: Int) {
+  claim if distance > Int.max_value() { squared_distance(a, b) <= squared(distance) }
 }
 
 fn judge(world: World, player: Player, from: Point, to: Point) -> Mishap? {
   claim (result is none) == is_safe(world, player, from, to)
 
-  if not from.is_within(player.speed, to) { return :too_fast }
   if not to.is_on_field() { return :off_field }
   if world.projectiles.first_where(each => each.position.is_within(each.size + player.size, to))
       is some(shot) {
@@ -90,6 +116,8 @@ pub fn replay(fight: Fight, route: Route, player: Player, watch: fn(World)) -> E
 
     // The loop only gets this far if every earlier frame was judged safe.
     invariant every frame in 0..world.frame { is_safe_on(frame, fight, route, player) }
+
+    if is_too_fast(player.speed, route, world.frame) { return Ending { world, mishap: :too_fast } }
 
     mishap = judge(world, player, from, to)
     if mishap is not none or world.frame == route.last_frame() { return Ending { world, mishap } }

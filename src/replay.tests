@@ -17,7 +17,7 @@ fn outcome(body: Str, waypoints: Str) -> Text {
 
 test "a diagonal move is no faster than a straight one" {
   expect outcome("", "frame 0 at 0,0; frame 2 at 6,8") == "survived 2"
-  expect outcome("", "frame 0 at 0,0; frame 2 at 6,8.001") == "too fast 2"
+  expect outcome("", "frame 0 at 0,0; frame 2 at 6,8.001") == "too fast 1"
 }
 
 test "touching counts as a hit, even on frame 0" {
@@ -84,4 +84,9 @@ test "a move is too fast exactly if it's longer than the speed times its frames"
 
   short = replay(boss_doing("vanish"), path, Player { speed: speed - 1, size: 0 }, _ => {})
   expect short.mishap is some(:too_fast) and short.world.frame == rest + 1
+}
+
+test "the highest speed is enough for the longest move" {
+  path = route.parse("frame 0 at 0,0\nframe 1000000000 at 240,240")
+  expect not is_too_fast(1_000_000_000_000, path, 1) and is_too_fast(0, path, 1)
 }

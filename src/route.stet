@@ -32,17 +32,29 @@ pub fn Route.add(edit self, waypoint: Waypoint) {
   @waypoints.push(waypoint)
 }
 
+// Returns the waypoints at each end of the move that gets the player to this frame. On frame 0,
+// both are the start.
+pub fn Route.move_on(self, frame: Frames) -> (Waypoint, Waypoint) {
+  require frame <= @last_frame()
+  claim every i in 1..@waypoints.size {
+    if @waypoints[i - 1].frame < frame <= @waypoints[i].frame {
+      result == (@waypoints[i - 1], @waypoints[i])
+    }
+  }
+
+  next = @waypoints.partition_point(waypoint => waypoint.frame < frame)
+  (@waypoints[max(next - 1, 0)], @waypoints[next])
+}
+
 pub fn Route.position_on(self, frame: Frames) -> Point {
   require frame <= @last_frame()
   claim every waypoint in @waypoints {
     if waypoint.frame == frame { result == waypoint.position }
   }
 
-  next = @waypoints.partition_point(waypoint => waypoint.frame < frame)
-  to = @waypoints[next]
+  (from, to) = @move_on(frame)
   if to.frame == frame { return to.position }
 
-  from = @waypoints[next - 1]
   from.position.part_way_to(to.position, frame - from.frame, to.frame - from.frame)
 }
 
