@@ -147,12 +147,15 @@ Numbers have three decimals, and are stored as whole thousandths. An expression 
 
 ## What's proved, and what's tested
 
-**Proved.** The proofs start once the script, the route and the options have been read, and cover
-the frames that finish. That a frame finishes unless the script has a mistake is only tested, and so
-are the printing of each answer and the exit code.
+**Proved.** Apart from the first, the proofs start once the script, the route and the options have
+been read, and cover the frames that finish. That a frame finishes unless the script has a mistake is
+only tested, and so are the printing of each answer and the exit code.
 
 Replays and hits
 
+- A route is only accepted if every heading in it was read, and it lasts as long as each comment above
+  its first waypoint says. Recognizing those lines and reading their values is only tested, and so are
+  which other routes are refused, and that the replay then uses the heading's options.
 - `replay` passes a route exactly if no move is longer than the player's speed times its frames, and
   on every frame the player is on the field, and has touched no projectile at any moment since the
   frame before. Otherwise it names the first bad frame. What it says went wrong there is only tested.

@@ -88,9 +88,36 @@ fn direction(from: Point, to: Point) -> Str {
 pub fn parse(text: Str) -> Route { parse_file(text).route }
 
 pub fn parse_file(text: Str) -> RouteFile {
+  spec lines = text.lines()
+
+  // No heading is ignored.
+  claim if succeeds {
+    every line in lines {
+      if heading_in(line) is some(comment) {
+        result.heading is not none and result.heading == setup.parse(comment)
+      }
+    }
+  }
+
+  // The route lasts as long as each comment above its first waypoint says.
+  claim if succeeds {
+    every at, line in lines {
+      if has_no_waypoint(lines[..at]) and promise_in(line) is some(promise) {
+        promise.digits.parse_digits(10) is some(frames) and result.route.last_frame() >= frames
+      }
+    }
+  }
+
   var heading: Setup? = none, found: Route? = none, promises = List<(Int, Promise)>()
   for index, line in text.lines() {
-    if only_comment(line) is some(comment) and setup.is_heading(comment) {
+    invariant found is none or not has_no_waypoint(lines[..index])
+    invariant every at in 0..index {
+      if has_no_waypoint(lines[..at]) and promise_in(lines[at]) is some(promise) {
+        promises.has((at, promise))
+      }
+    }
+
+    if heading_in(line) is some(comment) {
       if heading is not none or found is not none {
         fail mistake(index, "a heading has to come before every waypoint and any other heading")
       }
@@ -124,6 +151,15 @@ pub fn parse_file(text: Str) -> RouteFile {
   }
 
   RouteFile { heading, route }
+}
+
+spec fn has_no_waypoint(lines: [Str]) -> Bool {
+  every line in lines { without_comment(line).is_blank() }
+}
+
+fn heading_in(line: Str) -> Str? {
+  comment = try only_comment(line)
+  if setup.is_heading(comment) { comment } else { none }
 }
 
 // How many frames a comment says that its route survives. That may be too many for an Int.
