@@ -46,3 +46,28 @@ printf 'difficulty 1, seed 1: room 20 or more\ndifficulty 1: passed 1 of 1, wors
 heap='pattern main { forever { repeat 20 { launch b(PLACE) } } } pattern b {}'
 expect_as_fast "$heap" 'x: x' dodge --roomiest
 grep -qx '# room 20 or more' out
+
+# Sparks needn't be alike to be gathered. These fill a speck, a blob or a line, differ in size,
+# or drift apart.
+blob='x: 120 + random(0, 1), y: 60 + random(0, 1)'
+for place in \
+  'x: 120 + random(0, 0.01), y: 60 + random(0, 0.01)' \
+  "$blob" \
+  'x: 115 + random(0, 10), y: 55 + random(0, 10)' \
+  'x: 120 + random(0, 3)' \
+  "$blob, size: random(0, 4)" \
+  'heading: random(0, 360), speed: random(0, 0.01)'
+do
+  expect_as_fast "$heap" "$place" dodge --size 16 --frames 300
+done
+
+# These circle the boss together, buzz where they are, or are all new on every frame.
+for script in \
+  'pattern main { accelerate 2 forever { repeat 20 { launch b(PLACE) } turn 6 } }
+   pattern b { forever { turn 6 } }' \
+  'pattern main { forever { repeat 20 { launch b(heading: random(0, 360), speed: 2, PLACE) } } }
+   pattern b { forever { turn 90 } }' \
+  'pattern main { forever { repeat 3000 { launch b(PLACE) } } } pattern b { vanish }'
+do
+  expect_as_fast "$script" 'x: x + random(0, 1), y: y + random(0, 1)' dodge --size 16 --frames 300
+done
