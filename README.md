@@ -223,6 +223,8 @@ and room.
 - Each line of a survey agrees with `dodge` on that fight alone. All that 100 short surveys print is
   worked out again from runs of plain `dodge`, once with `random` and once with `variant`, and so is
   the room of 300 more fights.
+- Sparks that gather in one place take at most about twice as long to search as spread ones. Eleven
+  kinds of gathering are timed.
 - A seed repeats exactly from one version to the next. Tests pin the numbers of seven seeds, which
   part of a script gets each draw, and two long runs. The compiler does check that a frame uses no
   clock, file or outside randomness.

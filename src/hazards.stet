@@ -1,4 +1,5 @@
 // An index of one frame's tracks, for testing many of the player's strides against them quickly.
+import ./bundle { Bundle }
 import ./geometry { Point }
 import ./number { NonNegative }
 import ./stride { Stride }
@@ -8,15 +9,17 @@ import ./track { Track }
 const bucket_size = 8192
 const buckets_across = geometry.field_size / bucket_size + 1
 
-// Each bucket is a square of the field, and lists the position in `tracks` of every track that
+// Each bucket is a square of the field, and lists the position in `bundles` of every one that
 // might hit a player who's in it.
 pub type Hazards {
   pub readonly tracks: [Track],
   pub readonly player_size: NonNegative,
+  bundles: List<Bundle>,
   buckets: List<List<u32>>,
 }
+  claim bundle.stand_for(@bundles, @tracks)
   claim @buckets.size == buckets_across * buckets_across
-  claim every at, track in @tracks { is_listed(at, area_of(track, @player_size), @buckets) }
+  claim every at, each in @bundles { is_listed(at, area_of(each.outline, @player_size), @buckets) }
 
 // A block of buckets, which includes its last row and column.
 data Area { left: Int, right: Int, top: Int, bottom: Int }
@@ -63,10 +66,13 @@ spec fn is_listed(at: Int, area: Area, buckets: [List<u32>]) -> Bool {
 pub fn Hazards.new(tracks: [Track], player_size: NonNegative) -> Hazards {
   claim result.tracks == tracks and result.player_size == player_size
 
+  bundles = bundle.gather(tracks)
   var buckets = List.filled(buckets_across * buckets_across, List<u32>())
-  for at, track in tracks { add(edit buckets, u32(at), area_of(track, player_size)) }
+  for at, each in bundles {
+    add(edit buckets, u32(at), area_of(each.outline, player_size))
+  }
 
-  Hazards { tracks, player_size, buckets }
+  Hazards { tracks, player_size, bundles, buckets }
 }
 
 inline fn add(edit buckets: List<List<u32>>, entry: u32, area: Area) {
@@ -83,16 +89,16 @@ pub inline fn Hazards.hits(self, player: Stride) -> Bool {
 
   area = area_under(player)
 
-  // A track that meets the player is listed in one of those buckets.
-  prove every track in @tracks {
-    if track.meets(player, @player_size) {
-      (row, column) = area.first_shared(area_of(track, @player_size))
+  // A bundle that meets the player is listed in one of those buckets.
+  prove every each in @bundles {
+    if each.meets(player, @player_size) {
+      (row, column) = area.first_shared(area_of(each.outline, @player_size))
       area.top <= row <= area.bottom
         and area.left <= column <= area.right
         and not @is_clear(row, column, player)
     }
   } by {
-    shares_a_bucket(track, @player_size, player)
+    shares_a_bucket(each.outline, @player_size, player)
   }
 
   // Most strides stay in one bucket, and are much quicker without the loops.
@@ -115,25 +121,25 @@ pub inline fn Hazards.hits(self, player: Stride) -> Bool {
   false
 }
 
-// Whether the player meets none of the tracks that might reach into this bucket.
+// Whether the player meets none of the bundles that might reach into this bucket.
 spec fn Hazards.is_clear(self, row: Int, column: Int, player: Stride) -> Bool {
   opaque
 
-  every track in @tracks {
-    if area_of(track, @player_size).has(row * buckets_across + column) {
-      not track.meets(player, @player_size)
+  every each in @bundles {
+    if area_of(each.outline, @player_size).has(row * buckets_across + column) {
+      not each.meets(player, @player_size)
     }
   }
 }
 
 inline fn Hazards.hits_in(self, row: Int, column: Int, player: Stride) -> Bool {
   claim if result {
-    any track in @tracks { track.meets(player, @player_size) }
+    any each in @bundles { each.meets(player, @player_size) }
   }
 
   claim result or @is_clear(row, column, player)
 
-  @buckets[row * buckets_across + column].any(at => @tracks[at].touches(player, @player_size))
+  @buckets[row * buckets_across + column].any(at => @bundles[at].touches(player, @player_size))
 }
 
 proof fn shares_a_bucket(track: Track, player_size: NonNegative, player: Stride) {

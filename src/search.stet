@@ -102,9 +102,11 @@ fn Search.new(goal: Goal, spacing: Spacing) -> Search {
 
 // Starts every move, from every cell where the player could be standing.
 fn Search.set_out(edit self) {
+  occupied = @standing.count(arrival => arrival is not none)
   for move in Move.all {
     duration = @grid.duration(move, @player.speed) else continue
     var travelers = List<Traveler>()
+    travelers.reserve(occupied)
     for cell, here in @standing {
       if here is some(arrival) and @grid.allows(cell, move) {
         effort = Effort {

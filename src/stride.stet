@@ -43,6 +43,12 @@ pub spec fn Stride.is_near(self, reach: Int, other: Stride) -> Bool {
     and min(other.from.y, other.to.y) <= max(@from.y, @to.y) + reach
 }
 
+// The two are never further apart than this.
+pub fn Stride.gap_to(self, other: Stride) -> Int {
+  at_start = (@from.x - other.from.x).abs() + (@from.y - other.from.y).abs()
+  max(at_start, (@to.x - other.to.x).abs() + (@to.y - other.to.y).abs())
+}
+
 pub fn Stride.comes_within(self, reach: Reach, other: Stride) -> Bool {
   claim result == @meets(reach, other)
 

@@ -8,6 +8,77 @@ pub proof fn meeting_is_near(one: Stride, reach: Reach, other: Stride) {
   needs_both_axes(reach, x, y, one.to.x - other.to.x - x, one.to.y - other.to.y - y)
 }
 
+// Whatever one stride meets, another does too, if its reach is longer by the gap between them.
+pub proof fn meets_from_nearby(one: Stride, reach: Int, near: Stride, longer: Int, other: Stride) {
+  require reach >= 0, reach + near.gap_to(one) <= longer
+  claim if one.meets(reach, other) { near.meets(longer, other) }
+
+  // The same goes for just the last instant.
+  claim if one.to.is_within(reach, other.to) {
+    near.to.is_within(longer, other.to) and near.meets(longer, other)
+  }
+
+  (x, y) = (one.from.x - other.from.x, one.from.y - other.from.y)
+  (dx, dy) = (one.to.x - other.to.x - x, one.to.y - other.to.y - y)
+  (u, v) = (near.from.x - other.from.x, near.from.y - other.from.y)
+  (du, dv) = (near.to.x - other.to.x - u, near.to.y - other.to.y - v)
+  prove every instant: Instant {
+    if is_within_at(instant, reach, x, y, dx, dy) {
+      is_within_at(instant, longer, u, v, du, dv) and is_ever_within(longer, u, v, du, dv)
+    }
+  } by {
+    Instant { part, whole } = instant
+    stays_near(part, whole, longer - reach, u - x, v - y, u + du - x - dx, v + dv - y - dy)
+    triangle(
+      whole * x + part * dx,
+      whole * y + part * dy,
+      whole * reach,
+      whole * u + part * du,
+      whole * v + part * dv,
+      whole * longer,
+    )
+    one_instant_is_enough(instant, longer, u, v, du, dv)
+  }
+
+  triangle(x + dx, y + dy, reach, u + du, v + dv, longer)
+  one_instant_is_enough(Instant { part: 1, whole: 1 }, longer, u, v, du, dv)
+}
+
+// A point that's within `gap` steps along the axes of 0,0 at both ends of its move is all the way.
+proof fn stays_near(part: Int, whole: Int, gap: Int, x: Int, y: Int, end_x: Int, end_y: Int) {
+  spec then_x = (whole - part) * x + part * end_x
+  spec then_y = (whole - part) * y + part * end_y
+  claim if 0 <= part <= whole and x.abs() + y.abs() <= gap and end_x.abs() + end_y.abs() <= gap {
+    then_x.abs() + then_y.abs() <= whole * gap
+  }
+}
+
+// Steps along the axes take a point no further from 0,0 than their total length.
+proof fn triangle(x: Int, y: Int, reach: Int, u: Int, v: Int, longer: Int) {
+  claim if reach >= 0
+      and x * x + y * y <= reach * reach
+      and reach + (u - x).abs() + (v - y).abs() <= longer {
+    u * u + v * v <= longer * longer
+  }
+
+  across = (u - x).abs()
+  step_along_axis(x, y, reach, u)
+  step_along_axis(y, u, reach + across, v)
+  square_keeps_order(reach + across + (v - y).abs(), longer)
+}
+
+proof fn step_along_axis(x: Int, y: Int, reach: Int, u: Int) {
+  spec longer = reach + (u - x).abs()
+  claim if reach >= 0 and x * x + y * y <= reach * reach { u * u + y * y <= longer * longer }
+
+  square_is_nonnegative(y)
+  root_is_at_most(x, reach)
+}
+
+proof fn square_keeps_order(a: Int, b: Int) {
+  claim if 0 <= a <= b { a * a <= b * b }
+}
+
 // A point that stays too far away along one axis is never within reach.
 proof fn needs_both_axes(reach: Int, x: Int, y: Int, dx: Int, dy: Int) {
   require reach >= 0
