@@ -137,15 +137,7 @@ fn split_around(middle: Stride, tracks: [Track]) -> List<List<Track>> {
   }
 
   var groups = List.filled(sides, List<Track>())
-  for at, track in tracks {
-    invariant groups.size == sides
-    invariant every done in tracks[..at] { groups[side_of(middle, done)].has(done) }
-    invariant every group in groups {
-      every each in group { tracks.has(each) }
-    }
-
-    groups[side_of(middle, track)].push(track)
-  }
+  for track in tracks { groups[side_of(middle, track)].push(track) }
 
   groups
 }

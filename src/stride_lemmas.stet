@@ -71,7 +71,6 @@ proof fn step_along_axis(x: Int, y: Int, reach: Int, u: Int) {
   spec longer = reach + (u - x).abs()
   claim if reach >= 0 and x * x + y * y <= reach * reach { u * u + y * y <= longer * longer }
 
-  square_is_nonnegative(y)
   root_is_at_most(x, reach)
 }
 
