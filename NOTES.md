@@ -2,18 +2,7 @@
 
 ## Open questions about the spec
 
-- **Does a fight that calls `variant` get an `any seed` line?** It draws no random number, but such a
-  line could be false (rule 12). We decided that a survey treats a call as it does a draw, even if
-  it changes nothing. The exception is an N that rounds down to 1, which gives 0 with every seed.
-- **Does difficulty scale a script by itself?** We decided that it doesn't. Any number in a script
-  can use `difficulty` or `scale(easy, hard)`, so the designer says what gets harder, and by how
-  much. Scaling every wait, turn and speed alike would only change the tempo.
-- **Is eight-way movement enough for the search?** We decided that it is. A player who moves at other
-  angles, or turns between points, can survive some fights for which even `--grid 1` finds no route.
-- **Which patterns "aim at the player"?** We decided on those that read `aim` in the frames that are
-  searched. A script that only aims at a higher difficulty, or later on, can still be searched.
-- **Is a draw that changes nothing still a draw?** We decided that it is, so a survey gives such a
-  fight a line for each seed. On the frame that aims, only the draws before the `aim` count.
+None.
 
 ## Rules that must always hold
 
@@ -43,7 +32,11 @@
 
 ## Other rules
 
+Options
+- A flag such as `--roomiest` has no value, so it may be given twice.
+
 Scripts
+- Difficulty scales nothing by itself. A script says what gets harder, by `difficulty` or `scale`.
 - A number is within a billion of 0. Products and quotients round toward 0, and `%` takes the sign of
   its right side. A literal or an option with more than three decimals is refused.
 - Counts of frames and of repeats round down. A negative count of frames or a negative size is a
@@ -80,11 +73,15 @@ Hits and routes
 - Between waypoints, a position rounds toward the earlier one, to the thousandth. Hits go by those
   positions, but the player's speed doesn't.
 - A heading may have extra spaces or tabs between its words. A mistake in it is reported even if the
-  command line gives all four options. The letter that makes a comment a heading can be of any alphabet.
-- The N in `This route survives N frames` may have commas, as `dodge` writes from 1,000 on. Every such
-  comment before the first waypoint counts, and the first that the route falls short of is reported.
+  command line gives all four options. The letter after its `--` can be of any alphabet.
+- The N in `This route survives N frames` may have commas, as `dodge` writes from 1,000 on. Each
+  such comment before the first waypoint counts, and the first that's false is reported.
 - The grid passes through the player's start. The player waits on a point, or moves to one of its
   eight neighbors in the fewest whole frames that their speed allows. A route keeps to one grid.
+- The search only moves in those eight directions. A player who moves at other angles, or turns
+  between points, can survive some fights for which even `--grid 1` finds no route.
+- A pattern aims if it reads `aim` in the frames that are searched. A script that only aims at a
+  higher difficulty, or later on, can still be searched.
 - The route that's shown is on the finest multiple of the grid that has one. It spends the fewest
   frames moving, of those that end on a point. If there are none, it ends in the middle of a move.
 - The search stops at the first frame that no route survives, so it doesn't see a later mistake or aim.
@@ -92,6 +89,8 @@ Hits and routes
 Surveys
 - `--seeds` needs both ends, so one seed is `3..3`. A difficulty that's listed twice is surveyed
   twice.
+- A draw or a `variant` that changes nothing still gives its fight a line for each seed, unless the
+  variant's N rounds down to 1. On the frame that aims, only those before the `aim` count.
 - A fight that doesn't use its seed gets its `any seed` line even if only one seed was asked for. Its
   warning, its mistake and its summary name the lowest seed that was asked for.
 - A lost launch is warned of even if the fight goes on to aim on the same frame.

@@ -153,12 +153,13 @@ only tested, and so are the printing of each answer and the exit code.
 
 Replays and hits
 
-- A route is only accepted if every heading in it was read, and it lasts as long as each comment above
-  its first waypoint says. Recognizing those lines and reading their values is only tested, and so are
-  which other routes are refused, and that the replay then uses the heading's options.
+- A route is only accepted if every heading in it was read, and it lasts as long as each comment
+  above its first waypoint says. It's only tested that those lines are recognized and their values
+  read rightly, that good routes are accepted, and that the replay uses the heading's options.
 - `replay` passes a route exactly if no move is longer than the player's speed times its frames, and
   on every frame the player is on the field, and has touched no projectile at any moment since the
-  frame before. Otherwise it names the first bad frame. What it says went wrong there is only tested.
+  frame before. Otherwise it names the first bad frame, which for a move that's too fast is the
+  move's first. What it says went wrong there is only tested.
 - The player is at each waypoint on its frame. Where they are between waypoints is only tested.
 - Every move of a projectile can hit, even one that takes it out of play, but not on the frame that
   it vanishes. On the frame of its launch, a projectile can only hit where it starts.
