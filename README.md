@@ -225,7 +225,7 @@ and room.
   worked out again from runs of plain `dodge`, once with `random` and once with `variant`, and so is
   the room of 300 more fights.
 - Sparks that gather in one place take at most about twice as long to search as spread ones. Eleven
-  kinds of gathering are timed.
+  kinds of gathering are timed. A wide, dense ring of very fast sparks can take three times as long.
 - A seed repeats exactly from one version to the next. Tests pin the numbers of seven seeds, which
   part of a script gets each draw, and two long runs. The compiler does check that a frame uses no
   clock, file or outside randomness.
