@@ -23,7 +23,8 @@ that the player could survive.
 
 Each takes `--seed` and `--difficulty`, and `--help` lists the rest. The exit code is 1 if there's no
 route, or a replay or a surveyed fight fails, and 2 for a mistake in a script, a route or an option.
-It's a mistake to give an option a value twice, even the same value.
+It's a mistake to give an option a value twice, even the same value. A flag such as `--roomiest` has
+no value, so it may be repeated.
 
 A route is a list of lines such as `frame 42 at 120,210`, from frame 0 on. The player moves evenly,
 in a straight line, from each of these waypoints to the next. A move is too fast if its exact
