@@ -1195,3 +1195,154 @@ test "a move that's the least bit too long fails on its first frame" with scenar
   expect sparks("replay fight route --show counts", `pattern main {}`, route)
     == CommandResult { exit_code: 1, stdout: expected }
 }
+
+test "a picture shows each projectile's glyph, unless the player or an older one is there"
+    with scenarios {
+  script = `
+    pattern main looks "B" {
+      repeat 8 as i { launch petal(heading: 45 * i, speed: 10) }
+      launch petal
+      launch petal(x: 40, y: 200)
+      launch petal(x: 240, y: 240)
+      launch petal(x: -1, y: 100)
+    }
+    pattern petal looks "o" {}
+    `
+  expected = """
+    frame 5: 13 alive (main 1, petal 12)
+    +------------------------------------------------------------+
+    |                                                            |
+    |                                                            |
+    |                              o                             |
+    |                      o              o                      |
+    |                                                            |
+    |                                                            |
+    |                                                            |
+    |                    o         B         o                   |
+    |                                                            |
+    |                                                            |
+    |                                                            |
+    |                      o              o                      |
+    |                              o                             |
+    |                                                            |
+    |                                                            |
+    |                                                            |
+    |                                                            |
+    |                                                            |
+    |                                                            |
+    |                                                            |
+    |                                                            |
+    |                                                            |
+    |                                                            |
+    |                                                            |
+    |                                                            |
+    |          @                                                 |
+    |                                                            |
+    |                                                            |
+    |                                                            |
+    |                                                           o|
+    +------------------------------------------------------------+
+    13 launched in all, and at most 13 alive, on frame 1
+
+    """
+  expect sparks("run fight --frames 5 --player 40,200", script)
+    == CommandResult { stdout: expected }
+}
+
+test "a parameter is only inherited through patterns that have a variable of its name"
+    with scenarios {
+  script = `
+    pattern main(n = 9) { launch relay launch keeper }
+    pattern relay { launch spark(y: 100) vanish }
+    pattern keeper(n) { launch spark(y: 150) vanish }
+    pattern spark(n = 1) { accelerate to n }
+    `
+  expected = """
+    frame 3: 3 alive (main 1, spark 2)
+      main at 120,60 heading 180 speed 0 size 2
+      spark at 120,101 heading 180 speed 1 size 2
+      spark at 120,159 heading 180 speed 9 size 2
+    5 launched in all, and at most 3 alive, on frame 1
+
+    """
+  expect sparks("run fight --frames 3 --show positions", script)
+    == CommandResult { stdout: expected }
+}
+
+test "`aim` in a launch is the launcher's, even if the child starts elsewhere" with scenarios {
+  script = `pattern main { launch b(x: 20, heading: aim, speed: 2) } pattern b {}`
+  expected = """
+    frame 2: 2 alive (main 1, b 1)
+      main at 120,60 heading 180 speed 0 size 2
+      b at 21.414,61.414 heading 135 speed 2 size 2
+    2 launched in all, and at most 2 alive, on frame 1
+
+    """
+  expect sparks("run fight --frames 2 --player 180,120 --show positions", script)
+    == CommandResult { stdout: expected }
+}
+
+test "`forever` can end one pass and make another on the same frame" with scenarios {
+  script = `pattern main { forever { wait frame % 2 launch b } } pattern b {}`
+  expected = """
+    frame 1: 1 alive (main 1)
+    frame 2: 3 alive (main 1, b 2)
+    frame 3: 3 alive (main 1, b 2)
+    frame 4: 5 alive (main 1, b 4)
+    5 launched in all, and at most 5 alive, on frame 4
+
+    """
+  expect sparks("run fight --frames 4 --every 1 --show counts", script)
+    == CommandResult { stdout: expected }
+}
+
+test "a mistake in an `if` is reported at its condition" with scenarios {
+  script = """
+    pattern main \{
+      wait 1
+      if frame == 1 \{ vanish }
+      else if 1 / (frame - 2) \{ vanish }
+    }
+    """
+  expect sparks("run fight --frames 5 --show counts", script)
+    == refused("fight:4:11: on frame 2: division by zero")
+}
+
+test "dodge refuses an aim that has no effect, on the last frame that it searches" with scenarios {
+  expect sparks("dodge fight --frames 4", "pattern main \{\n  wait 3\n  turn 0 * aim\n}\n")
+    == refused(
+      "fight:3:3: on frame 4: this aims at the player, and a route can't be searched for a pattern that aims"
+    )
+}
+
+test "a route's count of frames may have commas" with scenarios {
+  route = """
+    # This route survives 1,200 frames. Replay it with these options:
+    # --difficulty 0.5 --seed 1 --speed 2 --size 1
+    frame 0 at 120,210
+    frame 1199 at 120,210
+    """
+  expect sparks("replay fight route --show counts", `pattern main {}`, route) == refused(
+    "route:1: this says that the route lasts until frame 1200, but it ends on frame 1199"
+  )
+}
+
+test "a survey measures the room beside a crowd of fast sparks" with scenarios {
+  script = `
+    pattern main {
+      repeat 300 {
+        launch b(x: 130 + random(0, 2), y: 180 + random(0, 2), speed: 20, size: random(1, 3))
+      }
+    }
+    pattern b {}
+    `
+  expected = """
+    difficulty 1, seed 1: room 6, tightest on frame 3
+    difficulty 1, seed 2: room 6, tightest on frame 3
+    difficulty 1, seed 3: room 6, tightest on frame 3
+    difficulty 1: passed 3 of 3, worst seed 1
+
+    """
+  expect sparks("survey fight -d 1 --seeds 1..3 --frames 5 --speed 0 --need 6", script)
+    == CommandResult { stdout: expected }
+}
