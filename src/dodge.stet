@@ -2,7 +2,7 @@
 import ./number { Frames }
 import ./replay
 import ./room { Room }
-import ./route
+import ./route_file { RouteFile }
 import ./search { Goal }
 import ./setup { Setup }
 import ./world { Fight, World }
@@ -15,7 +15,7 @@ pub type Roomiest = shown(Text, Room) | trapped(Frames)
 pub fn dodge(fight: Fight, goal: Goal, watch: fn(World)) -> Answer {
   // What's shown starts where the player does, lasts as long as was asked, and is safe throughout.
   claim if succeeds and result is :shown(text) {
-    route.parse(text) returns path
+    route_file.parse(text) returns RouteFile { route: path, .. }
       and path.position_on(0) == goal.start
       and path.last_frame() == goal.frames
       and every frame in 0..=goal.frames { replay.is_safe_on(frame, fight, path, goal.player) }
@@ -25,7 +25,7 @@ pub fn dodge(fight: Fight, goal: Goal, watch: fn(World)) -> Answer {
   claim if succeeds and result is :shown(_) { fight.unaimed_on(goal.frames) is not none }
 
   text = match search.search(fight, goal, watch) {
-    :found(proposal) => heading(fight, goal) + proposal.text()
+    :found(proposal) => route_file.write(proposal, setup_of(fight, goal), none)
     :trapped(frame) => return :trapped(frame)
   }
 
@@ -37,7 +37,7 @@ pub fn dodge(fight: Fight, goal: Goal, watch: fn(World)) -> Answer {
 pub fn roomiest(fight: Fight, goal: Goal, watch: fn(World)) -> Roomiest {
   // The room is never overstated: what's shown is safe for a player who's that much larger.
   claim if succeeds and result is :shown(text, spare) {
-    route.parse(text) returns path
+    route_file.parse(text) returns RouteFile { route: path, .. }
       and path.position_on(0) == goal.start
       and path.last_frame() == goal.frames
       and every frame in 0..=goal.frames {
@@ -49,7 +49,7 @@ pub fn roomiest(fight: Fight, goal: Goal, watch: fn(World)) -> Roomiest {
 
   match room.measure(fight, goal, watch) {
     :found(proposal, spare) => {
-      text = heading(fight, goal) + "# {spare}\n" + proposal.text()
+      text = route_file.write(proposal, setup_of(fight, goal), spare)
       check(text, fight, room.widened(goal, spare.pixels))
       :shown(text, spare)
     }
@@ -59,7 +59,7 @@ pub fn roomiest(fight: Fight, goal: Goal, watch: fn(World)) -> Roomiest {
 
 // Panics unless the text is a route that meets the goal.
 fn check(text: Str, fight: Fight, goal: Goal) {
-  path = route.parse(text) catch _ { panic("the search's route can't be read back") }
+  path = route_file.parse(text).route catch _ { panic("the search's route can't be read back") }
   if path.position_on(0) != goal.start or path.last_frame() != goal.frames {
     panic("the search's route has the wrong start or length")
   }
@@ -69,14 +69,11 @@ fn check(text: Str, fight: Fight, goal: Goal) {
   }
 }
 
-fn heading(fight: Fight, goal: Goal) -> Text {
-  options = Setup {
+fn setup_of(fight: Fight, goal: Goal) -> Setup {
+  Setup {
     difficulty: fight.difficulty,
     seed: fight.seed else setup.usual.seed,  // A route that needs no seed suits any.
     speed: goal.player.speed,
     size: goal.player.size,
   }
-
-  "# This route survives {goal.frames.with_noun("frame")}. Replay it with these options:\n"
-    + "{options.heading()}\n"
 }

@@ -134,7 +134,7 @@ fn Tally.compare(edit self, fight: Fight, goal: Goal) {
     }
     :shown(text) => {
       expect prediction.last_alive == goal.frames
-      path = route.parse(text)
+      path = route_file.parse(text).route
       moving =
         List.filled_by(goal.frames, i => Int(path.position_on(i) != path.position_on(i + 1))).sum()
       if prediction.least_moving is some(least) { expect moving == least } else { @unfinished += 1 }

@@ -13,6 +13,7 @@ import ./projectile { Fault, Loss }
 import ./replay { Mishap, Player }
 import ./room { Pixels }
 import ./route { Route }
+import ./route_file
 import ./search { Goal }
 import ./setup { Setup }
 import ./survey { Entry }
@@ -30,7 +31,7 @@ fn read_text(file: cli.File) -> Text {
 // Returns the route, and the options to play it with unless the command line gives others.
 fn read_route(file: cli.File) -> (Setup, Route) {
   text = read_text(file)
-  parsed = route.parse_file(text) catch e {
+  parsed = route_file.parse(text) catch e {
     fail Refusal { message: "{file.text()}:{e.line}: {e.message}" }
   }
 
@@ -234,8 +235,8 @@ fn perform(options: Options) -> u8 {
         survey_all(fight, edit source, goal_of(searched), options, settings)
       })
     }
-    :replay(script, route_file, settings) => {
-      (defaults, path) = read_route(route_file)
+    :replay(script, file, settings) => {
+      (defaults, path) = read_route(file)
       with_fight(script, options, defaults, (fight, edit source) => {
         play_route(fight, edit source, path, settings, defaults)
       })

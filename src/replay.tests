@@ -1,8 +1,9 @@
 import ./helpers { boss_doing }
+import ./route_file
 
 // Replays a route, whose lines are split by semicolons, for a player of speed 5 and radius 1.
 fn outcome(body: Str, waypoints: Str) -> Text {
-  path = route.parse(waypoints.replace(";", "\n"))
+  path = route_file.parse(waypoints.replace(";", "\n")).route
   ending = replay(boss_doing(body), path, Player { speed: 5000, size: 1000 }, _ => {})
   what = match ending.mishap {
     none => "survived"
@@ -87,6 +88,6 @@ test "a move is too fast exactly if it's longer than the speed times its frames"
 }
 
 test "the highest speed is enough for the longest move" {
-  path = route.parse("frame 0 at 0,0\nframe 1000000000 at 240,240")
+  path = route_file.parse("frame 0 at 0,0\nframe 1000000000 at 240,240").route
   expect not is_too_fast(1_000_000_000_000, path, 1) and is_too_fast(0, path, 1)
 }

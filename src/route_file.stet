@@ -1,0 +1,195 @@
+// The format of a route's file, which `dodge` writes and `replay` reads. Nothing else knows it.
+//
+//     # This route survives 20 frames. Replay it with these options:
+//     # --difficulty 0.5 --seed 1 --speed 2 --size 1
+//     # room 4, tightest on frame 6
+//     frame 0 at 120,210
+//     frame 6 at 120,198      # up for 6 frames
+//     frame 20 at 120,198     # wait for 14 frames
+//
+// The first line is a promise, the second is the heading, and the last three are waypoints. Only
+// waypoints are required, and every other comment is just for people.
+import unicode
+import ./geometry { Point }
+import ./number { Frames, NonNegative }
+import ./room { Room }
+import ./route { Route, Waypoint }
+import ./setup { Setup }
+
+// `heading` has the options that the route was found with, if its file gives them.
+pub data RouteFile { heading: Setup?, route: Route }
+
+pub data Mistake { line: Int, message: Text }
+
+pub fn write(route: Route, heading: Setup, spare: Room?) -> Text {
+  var text = "{promise_line(route.last_frame())}\n{heading_line(heading)}\n"
+  if spare is some(measured) { text.add("# {measured}\n") }
+
+  text + waypoint_lines(route)
+}
+
+pub fn parse(text: Str) -> RouteFile {
+  spec lines = text.lines()
+
+  // No heading is ignored.
+  claim if succeeds {
+    every line in lines {
+      if heading_in(line) is some(comment) {
+        result.heading is not none and result.heading == parse_heading(comment)
+      }
+    }
+  }
+
+  // The route lasts as long as each comment above its first waypoint says.
+  claim if succeeds {
+    every at, line in lines {
+      if has_no_waypoint(lines[..at]) and promise_in(line) is some(promise) {
+        promise.digits.parse_digits(10) is some(frames) and result.route.last_frame() >= frames
+      }
+    }
+  }
+
+  var heading: Setup? = none, found: Route? = none, promises = List<(Int, Promise)>()
+  for index, line in text.lines() {
+    invariant found is none or not has_no_waypoint(lines[..index])
+    invariant every at in 0..index {
+      if has_no_waypoint(lines[..at]) and promise_in(lines[at]) is some(promise) {
+        promises.has((at, promise))
+      }
+    }
+
+    if heading_in(line) is some(comment) {
+      if heading is not none or found is not none {
+        fail mistake(index, "a heading has to come before every waypoint and any other heading")
+      }
+
+      heading = parse_heading(comment)
+        else fail mistake(index, "expected a heading such as `{heading_line(setup.usual)}`")
+    }
+
+    if found is none and promise_in(line) is some(promise) { promises.push((index, promise)) }
+
+    content = without_comment(line)
+    if content.is_blank() { continue }
+
+    waypoint = parse_waypoint(content)
+      else fail mistake(index, "expected a line such as `frame 0 at 120,210`")
+    if not waypoint.position.is_on_field() { fail mistake(index, "this is off the field") }
+    if edit found is some(route) {
+      if waypoint.frame <= route.last_frame() { fail mistake(index, "the frames have to increase") }
+      route.add(waypoint)
+    } else {
+      if waypoint.frame != 0 { fail mistake(index, "a route has to start on frame 0") }
+      found = Route.starting_at(waypoint.position)
+    }
+  }
+
+  route = found else fail mistake(0, "the route is empty")
+  for (index, promise) in promises {
+    if promise.is_kept_by(route) { continue }
+    said = "this says that the route lasts until frame {promise.digits}"
+    fail mistake(index, "{said}, but it ends on frame {route.last_frame()}")
+  }
+
+  RouteFile { heading, route }
+}
+
+spec fn has_no_waypoint(lines: [Str]) -> Bool {
+  every line in lines { without_comment(line).is_blank() }
+}
+
+fn mistake(line_index: Int, message: Str) -> Mistake { Mistake { line: line_index + 1, message } }
+
+// Comments
+
+fn without_comment(line: Str) -> Str { line.cut('#').0 }
+
+// Returns the text of a line that's only a comment.
+fn only_comment(line: Str) -> Str? {
+  (before, comment) = line.cut('#')
+  if before.is_blank() { comment?.trim_start() } else { none }
+}
+
+// Promises
+
+const promise_words = "This route survives "
+
+// How many frames a comment says that its route survives. That may be too many for an Int.
+data Promise { digits: Text }
+
+fn Promise.is_kept_by(self, route: Route) -> Bool {
+  @digits.parse_digits(10) is some(frames) and frames <= route.last_frame()
+}
+
+fn promise_line(frames: Frames) -> Text {
+  "# {promise_words}{frames.with_noun("frame")}. Replay it with these options:"
+}
+
+// The count may be written with or without commas, and anything may follow its noun.
+fn promise_in(line: Str) -> Promise? {
+  comment = try only_comment(line)
+  (count, some(noun)) = (try comment.strip_prefix(promise_words)).cut(' ') else return none
+  digits = count.replace(",", "")
+  is_number = not digits.is_empty() and digits.bytes.all(byte => byte.is_digit())
+  is_of_frames = noun.starts_with(if digits == "1" { "frame" } else { "frames" })
+  if is_number and is_of_frames { Promise { digits } } else { none }
+}
+
+// Headings
+
+fn heading_line(heading: Setup) -> Text {
+  "# --difficulty {number.text(heading.difficulty)} --seed {heading.seed}"
+    + " --speed {number.text(heading.speed)} --size {number.text(heading.size)}"
+}
+
+// Returns the text after the `#` if the line is meant as a heading, even if it's a wrong one.
+fn heading_in(line: Str) -> Str? {
+  comment = try only_comment(line)
+  name = try comment.strip_prefix("--")
+  if unicode.is_letter(try name.chars.first()) { comment } else { none }
+}
+
+fn parse_heading(comment: Str) -> Setup? {
+  ["--difficulty", difficulty, "--seed", seed, "--speed", speed, "--size", size] =
+    comment.words().list() else return none
+  Setup {
+    difficulty: try number.parse(difficulty),
+    seed: try seed.to_int(),
+    speed: try NonNegative.of(try number.parse(speed)),
+    size: try NonNegative.of(try number.parse(size)),
+  }
+}
+
+// Waypoints
+
+// Each line after the first has a comment that says how the player got there.
+fn waypoint_lines(route: Route) -> Text {
+  var text = ""
+  for i, to in route.waypoints {
+    line = "frame {to.frame} at {to.position}"
+    if i == 0 {
+      text.add("{line}\n")
+      continue
+    }
+
+    from = route.waypoints[i - 1]
+    duration = (to.frame - from.frame).with_noun("frame")
+    text.add("{line.pad_end(23)} # {direction(from.position, to.position)} for {duration}\n")
+  }
+
+  text
+}
+
+fn direction(from: Point, to: Point) -> Str {
+  names = [
+    ["up-left", "up", "up-right"],
+    ["left", "wait", "right"],
+    ["down-left", "down", "down-right"],
+  ]
+  names[(to.y - from.y).sign() + 1][(to.x - from.x).sign() + 1]
+}
+
+fn parse_waypoint(line: Str) -> Waypoint? {
+  ["frame", frame, "at", position] = line.words().list() else return none
+  Waypoint { frame: try Frames.of(try frame.parse_digits(10)), position: try Point.read(position) }
+}
