@@ -49,48 +49,12 @@ pub fn parse(text: Str) -> RouteFile {
     }
   }
 
-  var heading: Setup? = none, found: Route? = none, promises = List<(Int, Promise)>()
-  for index, line in text.lines() {
-    invariant found is none or not has_no_waypoint(lines[..index])
-    invariant every at in 0..index {
-      if has_no_waypoint(lines[..at]) and promise_in(lines[at]) is some(promise) {
-        promises.has((at, promise))
-      }
-    }
-
-    if heading_in(line) is some(comment) {
-      if heading is not none or found is not none {
-        fail mistake(index, "a heading has to come before every waypoint and any other heading")
-      }
-
-      heading = parse_heading(comment)
-        else fail mistake(index, "expected a heading such as `{heading_line(setup.usual)}`")
-    }
-
-    if found is none and promise_in(line) is some(promise) { promises.push((index, promise)) }
-
-    content = without_comment(line)
-    if content.is_blank() { continue }
-
-    waypoint = parse_waypoint(content)
-      else fail mistake(index, "expected a line such as `frame 0 at 120,210`")
-    if not waypoint.position.is_on_field() { fail mistake(index, "this is off the field") }
-    if edit found is some(route) {
-      if waypoint.frame <= route.last_frame() { fail mistake(index, "the frames have to increase") }
-      route.add(waypoint)
-    } else {
-      if waypoint.frame != 0 { fail mistake(index, "a route has to start on frame 0") }
-      found = Route.starting_at(waypoint.position)
-    }
-  }
-
-  route = found else fail mistake(0, "the route is empty")
-  for (index, promise) in promises {
-    if promise.is_kept_by(route) { continue }
-    said = "this says that the route lasts until frame {promise.digits}"
-    fail mistake(index, "{said}, but it ends on frame {route.last_frame()}")
-  }
-
+  // The heading and the promises belong at the top, above the first waypoint.
+  all = text.lines()
+  top = all[..all.find_where(has_waypoint) else all.size]
+  heading = read_heading(top)
+  route = read_waypoints(all, top.size)
+  check_promises(top, route)
   RouteFile { heading, route }
 }
 
@@ -125,6 +89,22 @@ fn promise_line(frames: Frames) -> Text {
   "# {promise_words}{frames.with_noun("frame")}. Replay it with these options:"
 }
 
+fn check_promises(top: [Str], route: Route) {
+  claim if succeeds {
+    every line in top {
+      if promise_in(line) is some(promise) { promise.is_kept_by(route) }
+    }
+  }
+
+  for index, line in top {
+    promise = promise_in(line) else continue
+    if promise.is_kept_by(route) { continue }
+
+    said = "this says that the route lasts until frame {promise.digits}"
+    fail mistake(index, "{said}, but it ends on frame {route.last_frame()}")
+  }
+}
+
 // The count may be written with or without commas, and anything may follow its noun.
 fn promise_in(line: Str) -> Promise? {
   comment = try only_comment(line)
@@ -137,9 +117,32 @@ fn promise_in(line: Str) -> Promise? {
 
 // Headings
 
+const misplaced = "a heading has to come before every waypoint and any other heading"
+
 fn heading_line(heading: Setup) -> Text {
   "# --difficulty {number.text(heading.difficulty)} --seed {heading.seed}"
     + " --speed {number.text(heading.speed)} --size {number.text(heading.size)}"
+}
+
+fn read_heading(top: [Str]) -> Setup? {
+  claim if succeeds {
+    every line in top {
+      if heading_in(line) is some(comment) {
+        result is not none and result == parse_heading(comment)
+      }
+    }
+  }
+
+  var heading: Setup? = none
+  for index, line in top {
+    comment = heading_in(line) else continue
+    if heading is not none { fail mistake(index, misplaced) }
+
+    heading = parse_heading(comment)
+      else fail mistake(index, "expected a heading such as `{heading_line(setup.usual)}`")
+  }
+
+  heading
 }
 
 // Returns the text after the `#` if the line is meant as a heading, even if it's a wrong one.
@@ -187,6 +190,43 @@ fn direction(from: Point, to: Point) -> Str {
     ["down-left", "down", "down-right"],
   ]
   names[(to.y - from.y).sign() + 1][(to.x - from.x).sign() + 1]
+}
+
+// Reads the lines from the first waypoint's on. It looks out for a late heading as it goes, so that
+// the first mistake in the file is the one that's reported.
+fn read_waypoints(lines: [Str], first: Size) -> Route {
+  require first == lines.size or has_waypoint(lines[first])
+  claim if succeeds {
+    every at in first..lines.size { heading_in(lines[at]) is none }
+  }
+
+  if first == lines.size { fail mistake(0, "the route is empty") }
+
+  start = read_waypoint(lines[first], first)
+  if start.frame != 0 { fail mistake(first, "a route has to start on frame 0") }
+
+  var route = Route.starting_at(start.position)
+  for index in first + 1..lines.size {
+    if heading_in(lines[index]) is not none { fail mistake(index, misplaced) }
+    if not has_waypoint(lines[index]) { continue }
+
+    waypoint = read_waypoint(lines[index], index)
+    if waypoint.frame <= route.last_frame() { fail mistake(index, "the frames have to increase") }
+    route.add(waypoint)
+  }
+
+  route
+}
+
+// Whatever isn't a comment is meant as a waypoint, even if it's a wrong one.
+fn has_waypoint(line: Str) -> Bool { not without_comment(line).is_blank() }
+
+fn read_waypoint(line: Str, index: Int) -> Waypoint {
+  waypoint = parse_waypoint(without_comment(line))
+    else fail mistake(index, "expected a line such as `frame 0 at 120,210`")
+  if not waypoint.position.is_on_field() { fail mistake(index, "this is off the field") }
+
+  waypoint
 }
 
 fn parse_waypoint(line: Str) -> Waypoint? {

@@ -105,3 +105,9 @@ test "of a bad waypoint and a bad heading, the first is reported" {
   expect heading_of("fram 0 at 0,0\n{other}") fails Mistake { line: 1, .. }
   expect heading_of("# --seed 7\nfram 0 at 0,0") fails Mistake { line: 1, .. }
 }
+
+test "a broken promise is only reported if the file has no other mistake" {
+  promise = "# This route survives 9 frames"
+  expect parse(promise) fails Mistake { line: 1, message: "the route is empty" }
+  expect parse("{promise}\nframe 0 at 0,0\n{each("fram 1", other)}") fails Mistake { line: 3, .. }
+}
