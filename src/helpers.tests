@@ -9,6 +9,9 @@ pub fn fight_of(source: Str, seed: Int? = 1) -> Fight {
 // A fight in which the boss runs these statements, and a `spark` flies straight.
 pub fn boss_doing(body: Str) -> Fight { fight_of("pattern main \{ {body} } pattern spark \{}") }
 
+// A player at the usual start has to run at full speed from the first frame to escape this.
+pub const blast = `pattern main { wait 5 launch ball(x: 121, y: 211, size: 11) } pattern ball {}`
+
 // A point within 60 pixels of the field. Most generated Points are much further away.
 pub data Nearby { x: NearbyCoordinate, y: NearbyCoordinate }
 pub type NearbyCoordinate = Int where -60_000 <= it <= 300_000
