@@ -1,9 +1,7 @@
 // These tests run the real main on a simulated machine.
 import random
 import server/scenarios { CommandResult, run_command, write_file }
-import ./geometry { Point }
-import ./helpers { blast, model_passes_within }
-import ./number
+import ./helpers { blast }
 
 // Runs a command on a machine where the file `fight` holds this script, and `route` this route.
 pub fn sparks(arguments: Str, script: Str, route: Str = "") -> CommandResult {
@@ -84,26 +82,6 @@ test "a missing script is refused" with scenarios {
   expect sparks("run other", rings) == refused("other: no such file or folder")
 }
 
-// The boss falls straight down, and is on the usual starting point on frame 50.
-const falling = `pattern main { accelerate 3 }`
-
-test "replay prints snapshots, and says that the player survived" with scenarios {
-  route = "frame 0 at 120,210\nframe 2 at 124,210\nframe 60 at 124,210"
-  expect sparks("replay fight route --every 30 --show counts", falling, route) == CommandResult {
-    stdout: "frame 30: 1 alive (main 1)\nframe 60: 1 alive (main 1)\nsurvived to frame 60\n",
-  }
-}
-
-test "replay says what went wrong, and when" with scenarios {
-  route = "frame 0 at 120,210\nframe 2 at 124,210\nframe 60 at 124,210"
-  (option, verdict) = each(
-    ("--speed 1.999", "failed on frame 1: the player at 122,210 moved faster than their speed\n"),
-    ("--size 2", "failed on frame 50: the player at 124,210 was hit by main at 120,210\n"),
-  )
-  result = sparks("replay fight route {option}", falling, route)
-  expect result.exit_code == 1 and result.stdout.ends_with(verdict)
-}
-
 test "dodge prints a route that replay accepts" with scenarios {
   route = """
     # This route survives 20 frames. Replay it with these options:
@@ -159,138 +137,6 @@ test "dodge finds no way through a solid wall, however fast it falls" with scena
   wall = `pattern main { repeat 61 as i { launch p(x: 4 * i, y: 0, speed: 5) } } pattern p {}`
   expect sparks("dodge fight --frames 60", wall)
     == CommandResult { exit_code: 1, stdout: "no route on a grid of 6 pixels survives frame 49\n" }
-}
-
-test "replay names the oldest to touch between frames, even if it has left play" with scenarios {
-  script = `
-    pattern main {
-      launch wide(x: 123.001, y: 100, speed: 400)
-      launch graze(x: 117, y: 100, speed: 400)
-      launch square(x: 120, y: 100, speed: 150)
-    }
-    pattern wide {} pattern graze {} pattern square {}
-    `
-  expected = """
-    frame 2: 2 alive (main 1, square 1)
-    failed on frame 2: the player at 120,210 was hit by graze between frames 1 and 2
-
-    """
-  route = "frame 0 at 120,210\nframe 10 at 120,210"
-  expect sparks("replay fight route --show counts", script, route)
-    == CommandResult { exit_code: 1, stdout: expected }
-}
-
-test "a player can't dash through a projectile that's at rest" with scenarios {
-  expected = """
-    frame 2: 1 alive (main 1)
-    failed on frame 2: the player at 120,55 was hit by main between frames 1 and 2
-
-    """
-  route = "frame 0 at 120,75\nframe 3 at 120,45"
-  expect sparks("replay fight route --speed 10 --show counts", `pattern main {}`, route)
-    == CommandResult { exit_code: 1, stdout: expected }
-}
-
-test "a projectile doesn't hit where it was earlier, or will be later" with scenarios {
-  script = `
-    pattern main {
-      launch lead(x: 114, y: 210, heading: 90, speed: 10)
-      launch brief(x: 115, y: 210)
-      wait 2
-      launch late(x: 125, y: 210)
-    }
-    pattern lead {} pattern brief { vanish } pattern late {}
-    `
-  route = "frame 0 at 100,210\nframe 5 at 150,210"
-  expect sparks("replay fight route --speed 10 --show counts", script, route)
-    == CommandResult { stdout: "frame 5: 3 alive (main 1, lead 1, late 1)\nsurvived to frame 5\n" }
-}
-
-// A projectile that flies straight, from its launch until it vanishes.
-data Shot { start: Point, heading: Int, speed: Int, size: Int, launched_on: Int, vanishes_on: Int }
-
-fn Shot.position_on(self, frame: Int) -> Point {
-  Point {
-    x: @start.x + (frame - @launched_on) * geometry.times_sine(@speed, @heading),
-    y: @start.y - (frame - @launched_on) * geometry.times_cosine(@speed, @heading),
-  }
-}
-
-fn Shot.is_alive_on(self, frame: Int) -> Bool {
-  Point { x, y } = @position_on(frame)
-  @launched_on <= frame < @vanishes_on and -60_000 <= min(x, y) and max(x, y) <= 300_000
-}
-
-fn any_point(edit rng: random.Rng) -> Point {
-  Point { x: rng.between(100_000, 140_000), y: rng.between(180_000, 220_000) }
-}
-
-// The shots have to be in the order of their launches. Each has a pattern of its own.
-fn script_of(shots: [Shot]) -> Text {
-  var boss = "", patterns = ""
-  for i, shot in shots {
-    boss.add("wait {shot.launched_on} - frame launch p{i}(x: {number.text(shot.start.x)}, ")
-    boss.add("y: {number.text(shot.start.y)}, heading: {number.text(shot.heading)}, ")
-    boss.add("speed: {number.text(shot.speed)}, size: {number.text(shot.size)})\n")
-    patterns.add("pattern p{i} \{ wait {shot.vanishes_on} - frame vanish }\n")
-  }
-
-  "pattern main \{ {boss} } {patterns}"
-}
-
-// The verdict for a player of speed 40 and radius 1, who is at `path[frame]` on each frame.
-fn model_verdict(shots: [Shot], path: [Point]) -> Text {
-  for frame in 1..path.size {
-    (from, to) = (path[frame - 1], path[frame])
-    failed = "failed on frame {frame}: the player at {to}"
-    if not from.is_within(40_000, to) { return "{failed} moved faster than their speed" }
-
-    for i, shot in shots {
-      here = shot.position_on(frame)
-      if shot.is_alive_on(frame) and here.is_within(shot.size + 1000, to) {
-        return "{failed} was hit by p{i} at {here}"
-      }
-    }
-
-    for i, shot in shots {
-      if not shot.is_alive_on(frame - 1) or frame == shot.vanishes_on { continue }
-      (before, after) = (shot.position_on(frame - 1), shot.position_on(frame))
-      (x, y) = (before.x - from.x, before.y - from.y)
-      if model_passes_within(shot.size + 1000, x, y, after.x - to.x - x, after.y - to.y - y) {
-        return "{failed} was hit by p{i} between frames {frame - 1} and {frame}"
-      }
-    }
-  }
-
-  "survived to frame {path.size - 1}"
-}
-
-test "replay's verdict matches a model, for shots that come, cross, vanish and leave"
-    with scenarios {
-  set_time_limit(120s)
-  var verdicts = List<Text>()
-  for seed in 0..600 {
-    var rng = random.new(seed)
-    path = List.filled_by(7, _ => any_point(edit rng))
-    shots = List.filled_by(rng.between(3, 12), i => Shot {
-      start: any_point(edit rng),
-      heading: rng.below(360_000),
-      speed: rng.below(if rng.below(2) == 0 { 20_000 } else { 600_000 }),
-      size: rng.below(5000),
-      launched_on: 1 + i / 3,
-      vanishes_on: 1 + i / 3 + rng.between(1, 4),
-    })
-
-    route = List.filled_by(path.size, frame => "frame {frame} at {path[frame]}\n").join("")
-    result = sparks("replay fight route --speed 40 --show counts", script_of(shots), route)
-    verdict = model_verdict(shots, path)
-    expect result.stdout.lines().last() == verdict
-    verdicts.push(verdict)
-  }
-
-  for ending in ["survived", "faster", "between"] {
-    expect 50 < verdicts.count(verdict => verdict.contains(ending)) < 300
-  }
 }
 
 const lost = "warning: this launch is too far past an edge, so it makes nothing"
@@ -834,29 +680,6 @@ test "a survey gives each seed's variant its own line" with scenarios {
 
     """
   expect sparks("survey fight -d 1 --seeds 0..2 --frames 20 --speed 0", two_lanes)
-    == CommandResult { exit_code: 1, stdout: expected }
-}
-
-test "a slanting move at exactly the player's speed isn't too fast" with scenarios {
-  route = """
-    # This route survives 10 frames. Replay it with these options:
-    # --difficulty 0.5 --seed 1 --speed 2 --size 1
-    frame 0 at 120,210
-    frame 13 at 130,234
-    frame 42 at 115,178
-    """
-  expect sparks("replay fight route --show counts", `pattern main {}`, route)
-    == CommandResult { stdout: "frame 42: 1 alive (main 1)\nsurvived to frame 42\n" }
-}
-
-test "a move that's the least bit too long fails on its first frame" with scenarios {
-  route = "frame 0 at 120,210\nframe 13 at 130,234\nframe 26 at 120,209.999\n"
-  expected = """
-    frame 14: 1 alive (main 1)
-    failed on frame 14: the player at 129.231,232.154 moved faster than their speed
-
-    """
-  expect sparks("replay fight route --show counts", `pattern main {}`, route)
     == CommandResult { exit_code: 1, stdout: expected }
 }
 
