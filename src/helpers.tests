@@ -1,5 +1,9 @@
+import random
 import ./compiler
 import ./geometry { Point }
+import ./number
+import ./replay { Player }
+import ./search { Goal }
 import ./world { Fight }
 
 pub fn fight_of(source: Str, seed: Int? = 1) -> Fight {
@@ -11,6 +15,37 @@ pub fn boss_doing(body: Str) -> Fight { fight_of("pattern main \{ {body} } patte
 
 // A player at the usual start has to run at full speed from the first frame to escape this.
 pub const blast = `pattern main { wait 5 launch ball(x: 121, y: 211, size: 11) } pattern ball {}`
+
+pub const barrage_frames = 14
+
+// Builds a fight from a seed, since generated numbers lean toward values that would miss the
+// player.
+pub fn barrage(edit rng: random.Rng) -> Fight {
+  var body = ""
+  for _ in 0..rng.between(1, barrage_frames) {
+    body.add(`repeat random(0, 4) { launch spark(x: random(-20, 260), y: random(-20, 260), `)
+    body.add(`heading: random(0, 360), speed: random(0, 25), size: random(5, 60)) } wait 1 `)
+  }
+
+  Fight { ..boss_doing(body), seed: rng.below(1_000_000) }
+}
+
+// What `dodge` searches for if it's given no options.
+pub const usual_goal = Goal {
+  player: Player { speed: 2000, size: 1000 },
+  start: Point { x: 120_000, y: 210_000 },
+  frames: 600,
+  spacing: 6,
+}
+
+// Ragged rings of small sparks close in on a point, so the player has to find a gap in each.
+pub fn ambush(edit rng: random.Rng, center: Point) -> Fight {
+  spark = "x: {number.text(center.x)} - 20 * sin(a), y: {number.text(center.y)} + 20 * cos(a), "
+    + "heading: a, speed: pace, size: random(1, 3)"
+  ring = "repeat n as i \{ let a = 360 * i / n + random(0, 5) launch spark({spark}) }"
+  body = "let n = {rng.between(4, 24)} let pace = random(0.5, 2) repeat 2 \{ {ring} wait 8 }"
+  Fight { ..boss_doing(body), seed: rng.below(1_000_000) }
+}
 
 // A point within 60 pixels of the field. Most generated Points are much further away.
 pub data Nearby { x: NearbyCoordinate, y: NearbyCoordinate }

@@ -1,7 +1,6 @@
 // These tests run the real main on a simulated machine.
 import random
 import server/scenarios { CommandResult, run_command, write_file }
-import ./helpers { blast }
 
 // Runs a command on a machine where the file `fight` holds this script, and `route` this route.
 pub fn sparks(arguments: Str, script: Str, route: Str = "") -> CommandResult {
@@ -82,43 +81,6 @@ test "a missing script is refused" with scenarios {
   expect sparks("run other", rings) == refused("other: no such file or folder")
 }
 
-test "dodge prints a route that replay accepts" with scenarios {
-  route = """
-    # This route survives 20 frames. Replay it with these options:
-    # --difficulty 0.5 --seed 1 --speed 2 --size 1
-    frame 0 at 120,210
-    frame 6 at 120,198      # up for 6 frames
-    frame 20 at 120,198     # wait for 14 frames
-
-    """
-  expect sparks("dodge fight --frames 20", blast) == CommandResult { stdout: route }
-  expect sparks("replay fight route", blast, route).stdout.ends_with("survived to frame 20\n")
-}
-
-// The player has to run at full speed for six frames, which each of these grids has the points for.
-test "dodge finds the usual grid's route on a finer grid too" with scenarios {
-  result = sparks("dodge fight --frames 20 --grid {each(1, 2, 3)}", blast)
-  expect result.exit_code == 0
-  expect sparks("replay fight route", blast, result.stdout).stdout
-    .ends_with("survived to frame 20\n")
-}
-
-test "dodge says when there's no route" with scenarios {
-  (option, grid) = each(("--speed 1.5", 6), ("--size 4", 6), ("--player 121,211 --grid 4", 4))
-  expect sparks("dodge fight {option}", blast) == CommandResult {
-    exit_code: 1,
-    stdout: "no route on a grid of {grid} pixels survives frame 6\n",
-  }
-}
-
-test "dodge refuses a pattern that aims" with scenarios {
-  script = `pattern main { if difficulty > 0.5 { turn to aim } }`
-  expect sparks("dodge fight --frames 5", script).exit_code == 0
-  expect sparks("dodge fight --difficulty 1", script) == refused(
-    "fight:1:38: on frame 1: this aims at the player, and a route can't be searched for a pattern that aims"
-  )
-}
-
 test "a large disc stays until its center is more than its size past an edge" with scenarios {
   script = `pattern main { launch disc(y: -90, heading: 0, speed: 5, size: 100) } pattern disc {}`
   expected = """
@@ -131,12 +93,6 @@ test "a large disc stays until its center is more than its size past an edge" wi
     """
   expect sparks("run fight --frames 4 --every 1 --show counts", script)
     == CommandResult { stdout: expected }
-}
-
-test "dodge finds no way through a solid wall, however fast it falls" with scenarios {
-  wall = `pattern main { repeat 61 as i { launch p(x: 4 * i, y: 0, speed: 5) } } pattern p {}`
-  expect sparks("dodge fight --frames 60", wall)
-    == CommandResult { exit_code: 1, stdout: "no route on a grid of 6 pixels survives frame 49\n" }
 }
 
 const lost = "warning: this launch is too far past an edge, so it makes nothing"
@@ -194,45 +150,6 @@ test "a pattern that splits without end is a mistake" with scenarios {
     ..refused("fight:2:13: on frame 20: {too_many}"),
     stdout: "frame 19: 524288 alive (main 524288)\n",
   }
-}
-
-test "dodge --roomiest shows the route with the most room, under the player's own size"
-    with scenarios {
-  post = `pattern main { launch p(x: 126, y: 210) } pattern p {}`
-  route = """
-    # This route survives 1 frame. Replay it with these options:
-    # --difficulty 0.5 --seed 1 --speed 6 --size 1.5
-    # room 8, tightest on frame 1
-    frame 0 at 120,210
-    frame 1 at 114,210      # left for 1 frame
-
-    """
-  expect sparks("dodge fight --roomiest --frames 1 --speed 6 --size 1.5", post)
-    == CommandResult { stdout: route }
-  expect sparks("replay fight route{each("", " --size 9.5")}", post, route).exit_code == 0
-}
-
-// The player can't move, and touches the boss if they're 25 pixels larger than at size 0.
-test "room is whole pixels from 0 to 20, and touching leaves none" with scenarios {
-  (size, room) = each(
-    ("4.999", "room 20 or more"),
-    ("5", "room 19, tightest on frame 0"),
-    ("23.999", "room 1, tightest on frame 0"),
-    ("24", "room 0, tightest on frame 0"),
-  )
-  command = "dodge fight --roomiest --frames 3 --player 120,87 --speed 0 --size {size}"
-  expect sparks(command, `pattern main {}`).stdout.lines()[2] == "# {room}"
-}
-
-test "with no route to show, --roomiest answers as plain dodge does" with scenarios {
-  (script, options) = each(
-    (blast, "--size 4"),
-    (blast, "--size 1000000000"),
-    (`pattern main { wait 3 launch main(x: -99) turn to aim }`, "--size 1"),
-    (`pattern main { launch main(x: -99) wait 3 turn 1 / 0 }`, "--size 1"),
-  )
-  plain = sparks("dodge fight {options}", script)
-  expect plain.exit_code != 0 and sparks("dodge fight --roomiest {options}", script) == plain
 }
 
 test "survey gives each seed's room, for each difficulty in the order given" with scenarios {
@@ -793,13 +710,6 @@ test "a mistake in an `if` is reported at its condition" with scenarios {
     """
   expect sparks("run fight --frames 5 --show counts", script)
     == refused("fight:4:11: on frame 2: division by zero")
-}
-
-test "dodge refuses an aim that has no effect, on the last frame that it searches" with scenarios {
-  expect sparks("dodge fight --frames 4", "pattern main \{\n  wait 3\n  turn 0 * aim\n}\n")
-    == refused(
-      "fight:3:3: on frame 4: this aims at the player, and a route can't be searched for a pattern that aims"
-    )
 }
 
 test "a survey measures the room beside a crowd of fast sparks" with scenarios {
