@@ -2,7 +2,9 @@
 import random
 import ./dodge { dodge }
 import ./geometry { Point }
-import ./helpers { ambush, barrage, barrage_frames, fight_of, model_passes_within, usual_goal }
+import ./helpers {
+  ambush, barrage, barrage_frames, fight_of, frames_to, model_passes_within, usual_goal,
+}
 import ./replay { Player }
 import ./route_file
 import ./search { Goal }
@@ -48,8 +50,7 @@ data Prediction { last_alive: Int, least_moving: Int? }
 
 // Tries the goal's grid and then each multiple of it, until one survives.
 fn predict(fight: Fight, goal: Goal) -> Prediction {
-  var worlds: List<World> = [World.new(fight, none)]
-  for frame in 0..goal.frames { worlds.push(worlds[frame].next(fight, none)) }
+  worlds = frames_to(goal.frames, fight)
   if not model_is_safe(worlds[0], goal.start.x, goal.start.y, goal.player.size) {
     return Prediction { last_alive: -1, least_moving: none }
   }

@@ -1,6 +1,5 @@
 import random
-import ./helpers { boss_doing, model_passes_within }
-import ./world { World }
+import ./helpers { boss_doing, model_passes_within, run_to }
 
 type Pixel = Int where -60 <= it <= 300
 type Radius = Int where 0 <= it <= 100
@@ -15,7 +14,7 @@ test "the index agrees with testing every projectile" (
 ) {
   body = discs.map(((x, y, size)) => "launch spark(x: {x}, y: {y}, size: {size}) ").join("")
   fight = boss_doing("{body} vanish")
-  world = World.new(fight, none).next(fight, none)
+  world = run_to(1, fight)
   hazards = Hazards.new(world.tracks, player_size * 1000)
   for y in 0..=240 by 12 {
     for x in 0..=240 by 12 {
@@ -48,7 +47,7 @@ test "the index agrees with the model when both move across many buckets" {
 
 test "a disc that only touches a bucket's edge is in that bucket" {
   fight = boss_doing("launch spark(x: 5.192, y: -3) launch spark(x: 5.192, y: 5) vanish")
-  world = World.new(fight, none).next(fight, none)
+  world = run_to(1, fight)
   hazards = Hazards.new(world.tracks, 1000)
   expect hazards.hits_at(bucket_size, 5000) and not hazards.hits_at(bucket_size + 1, 5000)
   expect hazards.hits_at(5192, 0) and not hazards.hits_at(5192, 1)

@@ -4,7 +4,7 @@ import ./geometry { Point }
 import ./number
 import ./replay { Player }
 import ./search { Goal }
-import ./world { Fight }
+import ./world { Fight, World }
 
 pub fn fight_of(source: Str, seed: Int? = 1) -> Fight {
   Fight { script: compiler.compile(source), difficulty: 500, seed }
@@ -12,6 +12,20 @@ pub fn fight_of(source: Str, seed: Int? = 1) -> Fight {
 
 // A fight in which the boss runs these statements, and a `spark` flies straight.
 pub fn boss_doing(body: Str) -> Fight { fight_of("pattern main \{ {body} } pattern spark \{}") }
+
+// Runs the fight as far as this frame. The player stands still, if there is one.
+pub fn run_to(frame: Int, fight: Fight, player: Point? = none) -> World {
+  var world = World.new(fight, player)
+  for _ in 0..frame { world = world.next(fight, player) }
+  world
+}
+
+// Returns every frame from 0 to the last, of a run with no player.
+pub fn frames_to(last: Int, fight: Fight) -> List<World> {
+  var worlds: List<World> = [World.new(fight, none)]
+  for frame in 0..last { worlds.push(worlds[frame].next(fight, none)) }
+  worlds
+}
 
 // A player at the usual start has to run at full speed from the first frame to escape this.
 pub const blast = `pattern main { wait 5 launch ball(x: 121, y: 211, size: 11) } pattern ball {}`

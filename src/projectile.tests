@@ -1,6 +1,5 @@
 // Compares a projectile's turns and accelerations with a model that plans each change in advance.
-import ./helpers { boss_doing }
-import ./world { World }
+import ./helpers { boss_doing, frames_to }
 
 // A heading or a speed, and the values that it will have on the coming frames.
 data Plan { value: Int, coming: List<Int> = [] }
@@ -53,11 +52,10 @@ test "headings, speeds and positions match the model on every frame" (seed: Int)
     expected.push((heading.value.floor_mod(360_000), speed.value))
   }
 
-  fight = boss_doing(body)
-  var world = World.new(fight, none)
-  for (angle, pace) in expected {
-    destination = world.projectiles[0].position.moved(angle, pace)
-    world = world.next(fight, none)
+  worlds = frames_to(expected.size, boss_doing(body))
+  for frame, (angle, pace) in expected {
+    destination = worlds[frame].projectiles[0].position.moved(angle, pace)
+    world = worlds[frame + 1]
     expect world.projectiles.is_empty() == not destination.is_in_play(2000)
     boss = world.projectiles.first() else return
     expect boss.position == destination and boss.heading == angle and boss.speed == pace

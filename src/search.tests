@@ -1,15 +1,9 @@
-import ./helpers { boss_doing }
+import ./helpers { boss_doing, usual_goal }
 import ./projectile { Fault }
 
-// Searches from 120,210 on a 6-pixel grid, and describes what was found.
+// Searches from the usual start on the usual grid, and describes what was found.
 fn finding(body: Str, frames: Frames, speed: Int = 2000) -> Text {
-  goal = Goal {
-    player: Player { speed, size: 1000 },
-    start: Point { x: 120_000, y: 210_000 },
-    frames,
-    spacing: 6,
-  }
-
+  goal = Goal { ..usual_goal, player: Player { ..usual_goal.player, speed }, frames }
   match search(boss_doing(body), goal, _ => {}) {
     :found(path) => path.waypoints.map(each => "{each.frame}: {each.position}").join("; ")
     :trapped(frame) => "trapped on {frame}"
@@ -53,10 +47,10 @@ test "a projectile hits from either side of the end of a batch" {
 test "a player who starts on the boss is trapped at once" {
   fight = boss_doing("vanish")
   goal = Goal {
-    player: Player { speed: 2000, size: 0 },
+    ..usual_goal,
+    player: Player { ..usual_goal.player, size: 0 },
     start: Point { x: 120_000, y: 62_000 },
     frames: 9,
-    spacing: 6,
   }
 
   expect search(fight, goal, _ => {}) == :trapped(0)
@@ -73,8 +67,7 @@ test "a pattern is refused once it aims" {
 
 // A fight only takes the player to a few points, so this checks that none of the rest is barred.
 test "on an empty field, the search reaches every point, and makes every move from it" {
-  start = Point { x: 120_000, y: 210_000 }
-  goal = Goal { player: Player { speed: 2000, size: 1000 }, start, frames: 160, spacing: 6 }
+  goal = Goal { ..usual_goal, frames: 160 }
   var state = Search.new(goal, goal.spacing)
   for _ in 0..goal.frames {
     state.set_out()

@@ -1,16 +1,12 @@
 // Pins what a seed means: which numbers it gives, and which part of a script gets each of them. A
 // change that fails one of these tests changes the fights that designers have already saved.
 import random
-import ./helpers { fight_of }
+import ./helpers { fight_of, run_to }
 import ./projectile { Projectile }
-import ./world { World }
 
 // Returns the projectiles on a frame. Each `?` in the script stands for `random(0, 100)`.
 fn alive_on(frame: Int, source: Str, seed: Int) -> List<Projectile> {
-  fight = fight_of(source.replace("?", "random(0, 100)"), seed)
-  var world = World.new(fight, none)
-  for _ in 0..frame { world = world.next(fight, none) }
-  world.projectiles
+  run_to(frame, fight_of(source.replace("?", "random(0, 100)"), seed)).projectiles
 }
 
 fn speeds_on(frame: Int, source: Str, seed: Int) -> List<Int> {

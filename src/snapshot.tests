@@ -1,9 +1,8 @@
-import ./helpers { boss_doing }
+import ./helpers { boss_doing, run_to }
 
 fn first_frame(view: View, body: Str) -> List<Text> {
   fight = boss_doing(body)
-  world = World.new(fight, none).next(fight, none)
-  view.show(world, fight.script, Point { x: 8000, y: 0 }).lines().map(line => "{line}")
+  view.show(run_to(1, fight), fight.script, Point { x: 8000, y: 0 }).lines().map(line => "{line}")
 }
 
 test "the counts name each pattern that has projectiles" {

@@ -1,15 +1,9 @@
 import scan
-import ./helpers { boss_doing, fight_of }
+import ./helpers { boss_doing, fight_of, frames_to, run_to }
 
 // Describes the projectiles on each frame from 1 on, with a bar between frames.
 fn story(fight: Fight, frames: Int, describe: fn(Projectile) -> Text) -> Text {
-  var world = World.new(fight, none), parts = List<Text>()
-  for _ in 0..frames {
-    world = world.next(fight, none)
-    parts.push(world.projectiles.map(describe).join(" "))
-  }
-
-  parts.join(" | ")
+  frames_to(frames, fight)[1..].map(world => world.projectiles.map(describe).join(" ")).join(" | ")
 }
 
 fn positions(fight: Fight, frames: Int) -> Text { story(fight, frames, each => "{each.position}") }
@@ -110,7 +104,7 @@ test "an `if` takes the first branch that's true" {
   expect headings(body, 3) == "1 | 2 | 3"
 }
 
-test "`forever` goes round at most once a frame" {
+test "`forever` begins a pass at most once a frame" {
   expect speeds(`forever { accelerate 1 }`, 3) == "1 | 2 | 3"
   expect speeds(`forever { accelerate 1 wait 2 }`, 5) == "1 | 1 | 2 | 2 | 3"
   expect speeds(`forever { forever {} }`, 2) == "0 | 0"
@@ -129,7 +123,7 @@ test "a frame has the track of each move that counts, and then of each new proje
     }
     pattern exit {} pattern brief { vanish } pattern stay {}
     `)
-  tracks = World.new(fight, none).next(fight, none).next(fight, none).tracks.map(track => {
+  tracks = run_to(2, fight).tracks.map(track => {
     "{fight.script.patterns[track.pattern].name} {track.from?.text() else "new"} {track.to}"
   })
 
@@ -169,7 +163,7 @@ test "the cap counts all that began the frame and all launched since, and allows
     pattern second \{ repeat 6 \{ launch p } {last} }
     """
   fight = fight_of(source)
-  world = World.new(fight, none).next(fight, none)
+  world = run_to(1, fight)
   if is_allowed {
     expect world.next(fight, none).projectiles.size == 999_998
   } else {
@@ -179,7 +173,7 @@ test "the cap counts all that began the frame and all launched since, and allows
 
 test "a script aims at where the player is" {
   fight = boss_doing("turn to aim")
-  world = World.new(fight, none).next(fight, Point { x: 20_000, y: 160_000 })
+  world = run_to(0, fight).next(fight, Point { x: 20_000, y: 160_000 })
   expect world.projectiles[0].heading == 225_000
 }
 
@@ -294,9 +288,7 @@ test "populations match a model of each projectile's life" (
   fight = fight_of(
     "pattern main {written(boss, "shell")} pattern shell {written(shell, "spark")} pattern spark \{}"
   )
-  var world = World.new(fight, none)
-  for frame in 1..=horizon {
-    world = world.next(fight, none)
+  for frame, world in frames_to(horizon, fight) {
     counts = List.filled_by(3, pattern => world.projectiles.count(each => each.pattern == pattern))
     expect counts == expected[frame]
   }
@@ -329,12 +321,7 @@ test "a damaged script is refused or runs, and never panics" {
   }
 }
 
-fn run_briefly(source: Str) {
-  fight = fight_of(source)
-  player = Point { x: 0, y: 0 }
-  var world = World.new(fight, player)
-  for _ in 0..4 { world = world.next(fight, player) }
-}
+fn run_briefly(source: Str) { _ = run_to(4, fight_of(source), Point { x: 0, y: 0 }) }
 
 test "the largest numbers give a result or a fault, and never a panic" {
   huge = each("1000000000", "-1000000000", "0.001")
