@@ -1,6 +1,7 @@
 #!/bin/sh
 # Runs each command of the built program, $PROGRAM, on more than a real fight asks for.
 set -eu
+. "$(dirname "$0")/helpers.sh"
 examples="$(dirname "$0")/../examples"
 
 # 200,000 projectiles, each of which runs its script on every frame.
@@ -20,10 +21,8 @@ printf 'frame 0 at 120,210\nframe 60 at 120,210\n' > still
 for body in 'forever { launch main }' 'repeat 1000000000 { launch main }'; do
   echo "pattern main { $body }" > flood
   for command in 'run flood' 'dodge flood' 'replay flood still'; do
-    code=0
-    "$PROGRAM" $command > out 2> err || code=$?
-    [ "$code" = 2 ]
-    grep -q 'more than 1,000,000 projectiles' err
+    expect_exit 2 "$PROGRAM" $command
+    expect_text err 'more than 1,000,000 projectiles'
   done
 done
 
@@ -49,9 +48,7 @@ pattern main {
 }
 pattern brick {}
 END
-code=0
-"$PROGRAM" survey gate -d 1 --seeds -499..500 --need 4 --frames 16 --speed 4 --grid 12 > out || code=$?
-[ "$code" = 1 ]
+expect_exit 1 "$PROGRAM" survey gate -d 1 --seeds -499..500 --need 4 --frames 16 --speed 4 --grid 12
 [ "$(grep -c '^difficulty 1, seed ' out)" = 1000 ]
 grep -qx 'difficulty 1, seed 2: room 3, tightest on frame 15' out
 
@@ -75,7 +72,5 @@ grep -qx 'frame 10: 1000000 alive (main 1, voice 999999)' out
 
 # Of the most seeds that a survey takes, only the last gets the variant with no route.
 echo 'pattern main { if variant(1000) == 807 { launch main(y: 210) } }' > ambush
-code=0
-"$PROGRAM" survey ambush -d 1 --seeds 9223372036854774808..9223372036854775807 --frames 1 > out || code=$?
-[ "$code" = 1 ]
+expect_exit 1 "$PROGRAM" survey ambush -d 1 --seeds 9223372036854774808..9223372036854775807 --frames 1
 grep -qx 'difficulty 1: passed 999 of 1000, worst seed 9223372036854775807' out
