@@ -1,20 +1,15 @@
 // Turns what the search finds into the text that's shown, and replays that text before it's shown.
-import ./number { Frames }
 import ./replay
 import ./room { Room }
 import ./route_file { RouteFile }
-import ./search { Goal }
+import ./search { Finding, Goal }
 import ./setup { Setup }
 import ./world { Fight, World }
 
-// `shown` has the text of a route file.
-pub type Answer = shown(Text) | trapped(Frames)
-pub type Roomiest = shown(Text, Room) | trapped(Frames)
-
-// `watch` sees each frame that the search runs.
-pub fn dodge(fight: Fight, goal: Goal, watch: fn(World)) -> Answer {
+// Finds a route, as the text of its file. `watch` sees each frame that the search runs.
+pub fn dodge(fight: Fight, goal: Goal, watch: fn(World)) -> Finding<Text> {
   // What's shown starts where the player does, lasts as long as was asked, and is safe throughout.
-  claim if succeeds and result is :shown(text) {
+  claim if succeeds and result is :found(text) {
     route_file.parse(text) returns RouteFile { route: path, .. }
       and path.position_on(0) == goal.start
       and path.last_frame() == goal.frames
@@ -22,7 +17,7 @@ pub fn dodge(fight: Fight, goal: Goal, watch: fn(World)) -> Answer {
   }
 
   // No route is shown for a pattern that aims.
-  claim if succeeds and result is :shown(_) { fight.unaimed_on(goal.frames) is not none }
+  claim if succeeds and result is :found(_) { fight.unaimed_on(goal.frames) is not none }
 
   text = match search.search(fight, goal, watch) {
     :found(proposal) => route_file.write(proposal, setup_of(fight, goal), none)
@@ -30,13 +25,13 @@ pub fn dodge(fight: Fight, goal: Goal, watch: fn(World)) -> Answer {
   }
 
   check(text, fight, goal)
-  :shown(text)
+  :found(text)
 }
 
-// Shows the route that `dodge` would for a player who's larger by the room.
-pub fn roomiest(fight: Fight, goal: Goal, watch: fn(World)) -> Roomiest {
+// Finds the room, and the route that `dodge` would for a player who's larger by it.
+pub fn roomiest(fight: Fight, goal: Goal, watch: fn(World)) -> Finding<(Text, Room)> {
   // The room is never overstated: what's shown is safe for a player who's that much larger.
-  claim if succeeds and result is :shown(text, spare) {
+  claim if succeeds and result is :found((text, spare)) {
     route_file.parse(text) returns RouteFile { route: path, .. }
       and path.position_on(0) == goal.start
       and path.last_frame() == goal.frames
@@ -45,13 +40,13 @@ pub fn roomiest(fight: Fight, goal: Goal, watch: fn(World)) -> Roomiest {
       }
   }
 
-  claim if succeeds and result is :shown(_, _) { fight.unaimed_on(goal.frames) is not none }
+  claim if succeeds and result is :found(_) { fight.unaimed_on(goal.frames) is not none }
 
   match room.measure(fight, goal, watch) {
-    :found(proposal, spare) => {
+    :found((proposal, spare)) => {
       text = route_file.write(proposal, setup_of(fight, goal), spare)
       check(text, fight, room.widened(goal, spare.pixels))
-      :shown(text, spare)
+      :found((text, spare))
     }
     :trapped(frame) => :trapped(frame)
   }

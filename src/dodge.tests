@@ -45,7 +45,7 @@ test "dodge finds the usual grid's route on a finer grid too" with scenarios {
 // Returns the last frame that `dodge` keeps the player alive on.
 fn last_survived(fight: Fight, goal: Goal) -> Int {
   match dodge(fight, goal, _ => {}) {
-    :shown(_) => goal.frames
+    :found(_) => goal.frames
     :trapped(frame) => frame - 1
   }
 }
@@ -154,12 +154,12 @@ test "the room is the most pixels that dodge has a route for, and that route is 
       continue
     }
 
-    pixels = answers.find_last_where(answer => answer is :shown(_)) else panic("0 has a route")
+    pixels = answers.find_last_where(answer => answer is :found(_)) else panic("0 has a route")
     tightest = if answers.get(pixels + 1) is some(:trapped(frame)) { some(frame) } else { none }
-    :shown(text, spare) = found else panic("dodge has a route")
+    :found((text, spare)) = found else panic("dodge has a route")
     expect spare == Room { pixels, tightest }
-    expect answers[0] is :shown(own) and text.lines()[..2] == own.lines()[..2]
-    expect answers[pixels] is :shown(widest) and text.lines()[3..] == widest.lines()[2..]
+    expect answers[0] is :found(own) and text.lines()[..2] == own.lines()[..2]
+    expect answers[pixels] is :found(widest) and text.lines()[3..] == widest.lines()[2..]
     rooms.add(pixels)
   }
 

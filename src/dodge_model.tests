@@ -123,7 +123,7 @@ fn Tally.compare(edit self, fight: Fight, goal: Goal) {
       expect frame == prediction.last_alive + 1 and frame <= goal.frames
       @trapped += 1
     }
-    :shown(text) => {
+    :found(text) => {
       expect prediction.last_alive == goal.frames
       path = route_file.parse(text).route
       moving =

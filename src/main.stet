@@ -6,7 +6,7 @@ import io
 import scan
 import system { Stdout }
 import ./compiler
-import ./dodge { Answer }
+import ./dodge
 import ./number { Frames }
 import ./options { Dodge, Options, Replay, Run, Search, Seeds, Survey }
 import ./projectile { Fault, Loss }
@@ -110,17 +110,14 @@ fn goal_of(options: Search) -> Goal {
 }
 
 fn find_route(fight: Fight, edit source: Source, goal: Goal, options: Dodge) -> u8 {
-  answer: Answer = if options.roomiest {
-    match dodge.roomiest(fight, goal, world => source.warn_of(world.first_loss)) {
-      :shown(text, _) => :shown(text)
-      :trapped(frame) => :trapped(frame)
-    }
+  finding = if options.roomiest {
+    dodge.roomiest(fight, goal, world => source.warn_of(world.first_loss)).map(((text, _)) => text)
   } else {
     dodge.dodge(fight, goal, world => source.warn_of(world.first_loss))
   }
 
-  match answer {
-    :shown(text) => {
+  match finding {
+    :found(text) => {
       print_lines(text)
       0
     }

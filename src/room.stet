@@ -2,7 +2,7 @@
 import ./number { Frames }
 import ./replay { Player }
 import ./route { Route }
-import ./search { Goal }
+import ./search { Finding, Goal }
 import ./world { Fight, World }
 
 pub const most = 20
@@ -18,9 +18,6 @@ pub Room is Shown {
   }
 }
 
-// `found` has the search's route for a player who's larger by the room.
-pub type Finding = found(Route, Room) | trapped(Frames)
-
 // Returns the same goal for a player who's larger by these pixels.
 pub fn widened(goal: Goal, pixels: Pixels) -> Goal {
   claim result.player.size == goal.player.size + pixels * 1000
@@ -30,19 +27,20 @@ pub fn widened(goal: Goal, pixels: Pixels) -> Goal {
 }
 
 // Whether a search of this fight, with these pixels added, has had this outcome.
-spec fn was_found(fight: Fight, goal: Goal, pixels: Pixels, outcome: search.Finding) -> Bool {
+spec fn was_found(fight: Fight, goal: Goal, pixels: Pixels, outcome: Finding<Route>) -> Bool {
   any search.search(searched, asked, _) returned finding {
     identical(searched, fight) and asked == widened(goal, pixels) and identical(finding, outcome)
   }
 }
 
-// `watch` sees the frames of the search at the player's own size. No other search gets further.
-pub fn measure(fight: Fight, goal: Goal, watch: fn(World)) -> Finding {
+// Finds the room, and the search's route for a player who's larger by it. `watch` sees the frames
+// of the search at the player's own size. No other search gets further.
+pub fn measure(fight: Fight, goal: Goal, watch: fn(World)) -> Finding<(Route, Room)> {
   claim if succeeds and result is :trapped(frame) { was_found(fight, goal, 0, :trapped(frame)) }
 
   // The search finds this route with the room added, and with one pixel more it's trapped on the
   // tightest frame.
-  claim if succeeds and result is :found(path, spare) {
+  claim if succeeds and result is :found((path, spare)) {
     was_found(fight, goal, spare.pixels, :found(path)) and match spare.tightest {
       some(frame) => spare.pixels < 20 and was_found(fight, goal, spare.pixels + 1, :trapped(frame))
       none => spare.pixels == 20
@@ -73,5 +71,5 @@ pub fn measure(fight: Fight, goal: Goal, watch: fn(World)) -> Finding {
     }
   }
 
-  :found(best, Room { pixels: enough, tightest })
+  :found((best, Room { pixels: enough, tightest }))
 }

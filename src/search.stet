@@ -18,8 +18,16 @@ const batch_size = 50_000
 pub data Goal { player: Player, start: Point, frames: Frames, spacing: Spacing }
   where start.is_on_field()
 
-// `trapped` has the first frame that no route on the grid survives.
-pub type Finding = found(Route) | trapped(Frames)
+// What a search ends with. `found` has the route, or what a caller made of it, and `trapped` has
+// the first frame that no route on the grid survives.
+pub type Finding<T> = found(T) | trapped(Frames)
+
+pub fn Finding.map<T, U: Owned>(take self, convert: fn(T) -> U) -> Finding<U> {
+  match self {
+    :found(value) => :found(convert(value))
+    :trapped(frame) => :trapped(frame)
+  }
+}
 
 // The best route spends the fewest frames moving. Counting its changes of move only breaks ties, so
 // that it's short to read.
@@ -45,7 +53,7 @@ type Search {
 // The fight is run with no player, so it fails with a Fault if it aims. One that doesn't aim goes
 // the same way whatever the route, as `replay` claims. `watch` sees each frame that's run, which
 // may be more than once.
-pub fn search(fight: Fight, goal: Goal, watch: fn(World)) -> Finding {
+pub fn search(fight: Fight, goal: Goal, watch: fn(World)) -> Finding<Route> {
   claim if succeeds and result is :found(_) { fight.unaimed_on(goal.frames) is not none }
   claim if succeeds and result is :trapped(frame) {
     frame <= goal.frames and fight.unaimed_on(frame) is not none
@@ -63,7 +71,7 @@ pub fn search(fight: Fight, goal: Goal, watch: fn(World)) -> Finding {
 }
 
 // Searches each grid by itself, in one run of the fight. The route is on the first that has one.
-fn search_grids(fight: Fight, goal: Goal, spacings: [Spacing], watch: fn(World)) -> Finding {
+fn search_grids(fight: Fight, goal: Goal, spacings: [Spacing], watch: fn(World)) -> Finding<Route> {
   claim if succeeds and result is :found(_) { fight.unaimed_on(goal.frames) is not none }
   claim if succeeds and result is :trapped(frame) {
     frame <= goal.frames and fight.unaimed_on(frame) is not none

@@ -24,7 +24,10 @@ pub fn judge(fight: Fight, goal: Goal, warn: fn(Loss?)) -> Verdict {
   // Room is only reported for a route that has passed a replay with that much added.
   claim if succeeds and result is :clear(spare) {
     any dodge.roomiest(searched, asked, _) returned answer {
-      identical(searched, fight) and asked == goal and answer is :shown(_, found) and found == spare
+      identical(searched, fight)
+        and asked == goal
+        and answer is :found((_, found))
+        and found == spare
     }
   }
 
@@ -35,7 +38,7 @@ pub fn judge(fight: Fight, goal: Goal, warn: fn(Loss?)) -> Verdict {
   }
 
   match answer {
-    :shown(_, spare) => :clear(spare)
+    :found((_, spare)) => :clear(spare)
     :trapped(frame) => :trapped(frame)
   }
 }
