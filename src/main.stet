@@ -8,7 +8,7 @@ import system { Stdout }
 import ./compiler
 import ./dodge
 import ./number { Frames }
-import ./options { Dodge, Options, Replay, Run, Search, Seeds, Survey }
+import ./options { Dodge, Options, Replay, Run, Seeds, Survey }
 import ./projectile { Fault, Loss }
 import ./replay { Mishap, Player }
 import ./room { Pixels }
@@ -98,15 +98,6 @@ fn run(fight: Fight, edit source: Source, options: Run) -> u8 {
   print_lines(options.show.show(world, fight.script, options.player))
   Console.print("{world.launched} launched in all, and at most {peak} alive, on frame {peak_frame}")
   0
-}
-
-fn goal_of(options: Search) -> Goal {
-  Goal {
-    player: Player { speed: options.speed.value, size: options.size.value },
-    start: options.player,
-    frames: options.frames,
-    spacing: options.grid,
-  }
 }
 
 fn find_route(fight: Fight, edit source: Source, goal: Goal, options: Dodge) -> u8 {
@@ -224,12 +215,12 @@ fn perform(options: Options) -> u8 {
     })
     :dodge(script, searched, settings) => {
       with_fight(script, options, setup.usual, (fight, edit source) => {
-        find_route(fight, edit source, goal_of(searched), settings)
+        find_route(fight, edit source, searched.goal(), settings)
       })
     }
     :survey(script, searched, settings) => {
       with_fight(script, options, setup.usual, (fight, edit source) => {
-        survey_all(fight, edit source, goal_of(searched), options, settings)
+        survey_all(fight, edit source, searched.goal(), options, settings)
       })
     }
     :replay(script, file, settings) => {

@@ -3,7 +3,9 @@ import cli
 import ./geometry { Point }
 import ./grid { Spacing }
 import ./number { Frames, NonNegative, Number }
+import ./replay { Player }
 import ./room { Pixels }
+import ./search { Goal }
 import ./setup
 import ./snapshot { View }
 
@@ -75,6 +77,15 @@ Search is cli.Cli {
 
 Replay is cli.Cli {
   speed as "--speed PIXELS", size as "--size PIXELS", show as "--show"
+}
+
+pub fn Search.goal(self) -> Goal {
+  Goal {
+    player: Player { speed: @speed.value, size: @size.value },
+    start: @player,
+    frames: @frames,
+    spacing: @grid,
+  }
 }
 
 // `--difficulty` and `--seed` each stand for a list of one.

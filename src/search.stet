@@ -42,7 +42,8 @@ data Arrival { effort: Effort, by: Move }
 data Wave { move: Move, duration: Frames, done: Frames = 0, travelers: List<Traveler> }
 data Traveler { from: Size, effort: Effort }
 
-type Search {
+// Every place on one grid where a player who's still alive could be, and how they got there.
+type Frontier {
   grid: Grid,
   player: Player,
   standing: List<Arrival?>,            // for each cell, on the latest frame
@@ -81,35 +82,35 @@ fn search_grids(fight: Fight, goal: Goal, spacings: [Spacing], watch: fn(World))
   at_start = Stride { from: goal.start, to: goal.start }
   if Hazards.new(world.tracks, goal.player.size).hits(at_start) { return :trapped(0) }
 
-  var searches = spacings.map(spacing => Search.new(goal, spacing))
-  while world.frame < goal.frames and not searches.is_empty() {
+  var frontiers = spacings.map(spacing => Frontier.new(goal, spacing))
+  while world.frame < goal.frames and not frontiers.is_empty() {
     invariant fight.unaimed_on(world.frame) is some(expected) and identical(world, expected)
 
     world = world.next(fight, none)
     watch(world)
-    for edit each in searches { each.set_out() }
+    for edit each in frontiers { each.set_out() }
     for batch in world.tracks.chunks(batch_size) {
       hazards = Hazards.new(batch, goal.player.size)
-      for edit each in searches { each.drop_hit(hazards) }
+      for edit each in frontiers { each.drop_hit(hazards) }
     }
 
-    for edit each in searches { each.advance() }
-    searches.retain(each => not each.is_trapped())
+    for edit each in frontiers { each.advance() }
+    frontiers.retain(each => not each.is_trapped())
   }
 
-  survivor = searches.first() else return :trapped(world.frame)
+  survivor = frontiers.first() else return :trapped(world.frame)
   :found(survivor.best_route())
 }
 
-fn Search.new(goal: Goal, spacing: Spacing) -> Search {
+fn Frontier.new(goal: Goal, spacing: Spacing) -> Frontier {
   grid = Grid.new(goal.start, spacing)
   var standing = List<Arrival?>.filled(grid.points.size, none)
   standing[grid.start] = Arrival { effort: Effort { moving: 0, changes: 0 }, by: :wait }
-  Search { grid, player: goal.player, standing }
+  Frontier { grid, player: goal.player, standing }
 }
 
 // Starts every move, from every cell where the player could be standing.
-fn Search.set_out(edit self) {
+fn Frontier.set_out(edit self) {
   occupied = @standing.count(arrival => arrival is not none)
   for move in Move.all {
     duration = @grid.duration(move, @player.speed) else continue
@@ -131,7 +132,7 @@ fn Search.set_out(edit self) {
 }
 
 // Drops the travelers who would be hit on the next frame of their move.
-fn Search.drop_hit(edit self, hazards: Hazards) {
+fn Frontier.drop_hit(edit self, hazards: Hazards) {
   for edit wave in @waves {
     (from_x, from_y) = @grid.progress(wave.move, wave.done, wave.duration)
     (to_x, to_y) = @grid.progress(wave.move, wave.done + 1, wave.duration)
@@ -146,7 +147,7 @@ fn Search.drop_hit(edit self, hazards: Hazards) {
 }
 
 // Takes every move one frame further.
-fn Search.advance(edit self) {
+fn Frontier.advance(edit self) {
   @standing.fill(none)
   for edit wave in @waves {
     wave.done += 1
@@ -162,12 +163,12 @@ fn Search.advance(edit self) {
   @arrived_by.push(@standing.map(arrival => arrival?.by))
 }
 
-fn Search.is_trapped(self) -> Bool {
+fn Frontier.is_trapped(self) -> Bool {
   @waves.is_empty() and @standing.all(arrival => arrival is none)
 }
 
 // A route only ends in the middle of a move if no player could be standing on the last frame.
-fn Search.best_route(self) -> Route {
+fn Frontier.best_route(self) -> Route {
   last_frame = @arrived_by.size
   var cells = List<(Effort, Int)>()
   for cell, here in @standing {
@@ -192,7 +193,7 @@ fn Search.best_route(self) -> Route {
 }
 
 // Follows the arrivals back to the start, with one waypoint for each run of the same move.
-fn Search.route_to(self, last_cell: Size, last_frame: Frames) -> Route {
+fn Frontier.route_to(self, last_cell: Size, last_frame: Frames) -> Route {
   var cell = last_cell, frame = last_frame, waypoints = List<Waypoint>(), later: Move? = none
   while frame > 0 {
     move = @arrived_by[frame - 1][cell] else panic("every move began at an earlier arrival")

@@ -68,22 +68,22 @@ test "a pattern is refused once it aims" {
 // A fight only takes the player to a few points, so this checks that none of the rest is barred.
 test "on an empty field, the search reaches every point, and makes every move from it" {
   goal = Goal { ..usual_goal, frames: 160 }
-  var state = Search.new(goal, goal.spacing)
+  var frontier = Frontier.new(goal, goal.spacing)
   for _ in 0..goal.frames {
-    state.set_out()
-    state.drop_hit(Hazards.new([], goal.player.size))
-    state.advance()
+    frontier.set_out()
+    frontier.drop_hit(Hazards.new([], goal.player.size))
+    frontier.advance()
   }
 
   // There are 41 points each way. A straight move takes 3 frames, and a diagonal one 5.
-  expect state.standing.size == 41 * 41
-  for cell, arrival in state.standing {
+  expect frontier.standing.size == 41 * 41
+  for cell, arrival in frontier.standing {
     (across, down) = ((cell % 41 - 20).abs(), (cell / 41 - 35).abs())
     expect arrival?.effort.moving == 5 * min(across, down) + 3 * (across - down).abs()
   }
 
-  expect state.waves.size == 4 * (3 - 1) + 4 * (5 - 1)
-  for wave in state.waves {
+  expect frontier.waves.size == 4 * (3 - 1) + 4 * (5 - 1)
+  for wave in frontier.waves {
     expect wave.travelers.size == (41 - wave.move.dx.abs()) * (41 - wave.move.dy.abs())
   }
 }
