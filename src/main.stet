@@ -8,15 +8,15 @@ import system { Stdout }
 import ./compiler
 import ./dodge
 import ./number { Frames }
-import ./options { Dodge, Options, Replay, Run, Seeds, Survey }
+import ./options { Dodge, Options, Replay, Run }
 import ./projectile { Fault, Loss }
 import ./replay { Mishap, Player }
-import ./room { Pixels }
 import ./route { Route }
 import ./route_file
+import ./script { Script }
 import ./search { Goal }
 import ./setup { Setup }
-import ./survey { Entry }
+import ./survey { Label, Plan }
 import ./world { Fight, World }
 
 // Input that can't be used, with the message for the user.
@@ -38,23 +38,39 @@ fn read_route(file: cli.File) -> (Setup, Route) {
   (parsed.heading else setup.usual, parsed.route)
 }
 
-// A script's file, for messages about what happens as it runs. Each ends with `label`, by which a
-// survey names the fight that it's on.
-type Source { name: Text, text: Text, label: Text = "", has_warned: Bool = false }
+// A script's file, for messages about what happens as it runs. A survey gives each
+// message a label, to say which fight it's about.
+type Source { name: Text, text: Text, has_warned: Bool = false }
 
-fn Source.message(self, at: Size, frame: Frames, what: Str) -> Text {
+fn read_script(file: cli.File) -> (Script, Source) {
+  source = Source { name: file.text(), text: read_text(file) }
+  script = compiler.compile(source.text) catch e {
+    fail Refusal { message: "{source.name}:{e.line}:{e.column}: {e.message}" }
+  }
+
+  (script, source)
+}
+
+fn Source.message(self, at: Size, frame: Frames, what: Str, label: Label?) -> Text {
   scan.Position { line, column } = scan.position(@text, at)
-  "{@name}:{line}:{column}: on frame {frame}: {what}{@label}"
+  ending = if label is some(fight) { " ({fight})" } else { "" }
+  "{@name}:{line}:{column}: on frame {frame}: {what}{ending}"
 }
 
 // Prints one warning at most, however often it's called.
-fn Source.warn_of(edit self, first_loss: Loss?) {
+fn Source.warn_of(edit self, first_loss: Loss?, label: Label? = none) {
   loss = first_loss else return
   if @has_warned { return }
 
   @has_warned = true
   warning = "warning: this launch is too far past an edge, so it makes nothing"
-  Log.line("sparks: {system.unquoted_line(@message(loss.at, loss.frame, warning))}")
+  Log.line("sparks: {system.unquoted_line(@message(loss.at, loss.frame, warning, label))}")
+}
+
+// Returns the refusal for a mistake on some frame, after any warning that's still due.
+fn Source.refuse(edit self, fault: Fault, label: Label? = none) -> Refusal {
+  @warn_of(fault.first_loss, label)
+  Refusal { message: @message(fault.at, fault.frame, fault.problem.message, label) }
 }
 
 // Compiles the script and passes its fight to `play`. A mistake in the script, whether it's found
@@ -65,21 +81,14 @@ fn with_fight<E>(
   defaults: Setup,
   play: fn(Fight, edit Source) -> u8 fails Fault | E,
 ) -> u8 {
-  var source = Source { name: file.text(), text: read_text(file) }
-  script = compiler.compile(source.text) catch e {
-    fail Refusal { message: "{source.name}:{e.line}:{e.column}: {e.message}" }
-  }
-
+  var (script, source) = read_script(file)
   fight = Fight {
     script,
     difficulty: options.difficulty?.value else defaults.difficulty,
     seed: options.seed else defaults.seed,
   }
 
-  play(fight, edit source) catch Fault(fault) {
-    source.warn_of(fault.first_loss)
-    fail Refusal { message: source.message(fault.at, fault.frame, fault.problem.message) }
-  }
+  play(fight, edit source) catch Fault(fault) { fail source.refuse(fault) }
 }
 
 fn print_lines(text: Str) { Console.print(text.trim_suffix("\n")) }
@@ -127,39 +136,19 @@ fn print_now(line: Str) {
   _ = Stdout.flush()
 }
 
-// Surveys the seeds at the fight's difficulty. Returns whether they all passed.
-fn survey_seeds(fight: Fight, edit source: Source, goal: Goal, seeds: Seeds, need: Pixels) -> Bool {
-  difficulty = "difficulty {number.text(fight.difficulty)}"
-  source.label = " ({difficulty}, seed {seeds.first})"
-  common = survey.judge_any_seed(fight, goal, loss => source.warn_of(loss))
-  if common is some(verdict) { print_now("{difficulty}, any seed: {verdict}") }
-
-  var entries = List<Entry>()
-  for seed in seeds.first..=seeds.last {
-    if common is some(verdict) {
-      entries.push(Entry { seed, verdict })
-      continue
-    }
-
-    source.label = " ({difficulty}, seed {seed})"
-    verdict = survey.judge(Fight { ..fight, seed }, goal, loss => source.warn_of(loss))
-    print_now("{difficulty}, seed {seed}: {verdict}")
-    entries.push(Entry { seed, verdict })
+fn print_survey(file: cli.File, goal: Goal, plan: Plan) -> u8 {
+  var (script, source) = read_script(file)
+  has_passed = survey.run(
+    script,
+    goal,
+    plan,
+    print_now,
+    (loss, label) => source.warn_of(loss, label),
+  ) catch stopped {
+    fail source.refuse(stopped.fault, stopped.label)
   }
 
-  summary = survey.summarize(entries, need)
-  print_now("{difficulty}: {summary}")
-  summary.passed == summary.total
-}
-
-fn survey_all(fight: Fight, edit source: Source, goal: Goal, options: Options, plan: Survey) -> u8 {
-  var code: u8 = 0
-  for difficulty in plan.difficulties_with(options) {
-    each = Fight { ..fight, difficulty }
-    if not survey_seeds(each, edit source, goal, plan.seeds_with(options), plan.need) { code = 1 }
-  }
-
-  code
+  if has_passed { 0 } else { 1 }
 }
 
 fn play_route(
@@ -219,9 +208,7 @@ fn perform(options: Options) -> u8 {
       })
     }
     :survey(script, searched, settings) => {
-      with_fight(script, options, setup.usual, (fight, edit source) => {
-        survey_all(fight, edit source, searched.goal(), options, settings)
-      })
+      print_survey(script, searched.goal(), settings.plan(options))
     }
     :replay(script, file, settings) => {
       (defaults, path) = read_route(file)

@@ -8,6 +8,7 @@ import ./room { Pixels }
 import ./search { Goal }
 import ./setup
 import ./snapshot { View }
+import ./survey { Plan, Seeds }
 
 // Runs arcade spark patterns, in which every projectile has its own script.
 pub data Options {
@@ -89,14 +90,18 @@ pub fn Search.goal(self) -> Goal {
 }
 
 // `--difficulty` and `--seed` each stand for a list of one.
-pub fn Survey.difficulties_with(self, options: Options) -> List<Number> {
-  if options.difficulty is some(only) { return [only.value] }
-  @difficulties?.values else [0, 500, number.one]
-}
+pub fn Survey.plan(self, options: Options) -> Plan {
+  difficulties: List<Number> = match options.difficulty {
+    some(only) => [only.value]
+    none => @difficulties?.values else [0, 500, number.one]
+  }
 
-pub fn Survey.seeds_with(self, options: Options) -> Seeds {
-  if options.seed is some(only) { return Seeds { first: only, last: only } }
-  @seeds else Seeds { first: 1, last: 10 }
+  seeds = match options.seed {
+    some(only) => Seeds { first: only, last: only }
+    none => @seeds else Seeds { first: 1, last: 10 }
+  }
+
+  Plan { difficulties, seeds, need: @need }
 }
 
 const usual_start = Point { x: 120 * number.one, y: 210 * number.one }
@@ -135,22 +140,5 @@ pub Difficulties is Shown, FromText {
     var values = List<Number>()
     for each in text.split(',') { values.push(try number.parse(each)) }
     Difficulties { values }
-  }
-}
-
-const max_seeds = 1000
-
-// Both ends are included.
-pub data Seeds { first: Int, last: Int } where first <= last
-
-pub Seeds is Shown, FromText {
-  misfit = "must be a range such as 1..10, which goes upward and has 1,000 seeds at most"
-
-  fn text(self) -> Text { "{@first}..{@last}" }
-
-  fn read(text: Str) -> Seeds? {
-    (before, after) = text.cut_text("..")
-    (first, last) = (try before.to_int(), try (try after).to_int())
-    if 0 <= i128(last) - first < max_seeds { Seeds { first, last } } else { none }
   }
 }

@@ -1,10 +1,99 @@
-// What a survey says of one fight, and of all the seeds at one difficulty.
+// Measures the room of many fights: a line for each, and a summary for each difficulty.
 import ./dodge
-import ./number { Frames }
+import ./number { Frames, Number }
 import ./projectile { Fault, Loss }
 import ./room { Pixels, Room }
+import ./script { Script }
 import ./search { Goal }
 import ./world { Fight }
+
+const max_seeds = 1000
+
+// Both ends are included.
+pub data Seeds { first: Int, last: Int } where first <= last
+
+pub Seeds is Shown, FromText {
+  misfit = "must be a range such as 1..10, which goes upward and has 1,000 seeds at most"
+
+  fn text(self) -> Text { "{@first}..{@last}" }
+
+  fn read(text: Str) -> Seeds? {
+    (before, after) = text.cut_text("..")
+    (first, last) = (try before.to_int(), try (try after).to_int())
+    if 0 <= i128(last) - first < max_seeds { Seeds { first, last } } else { none }
+  }
+}
+
+// Which fights to survey, and the room that each needs to pass.
+pub data Plan { difficulties: List<Number>, seeds: Seeds, need: Pixels }
+
+// Names one of a survey's fights.
+pub data Label { difficulty: Number, seed: Int }
+
+pub Label is Shown {
+  fn text(self) -> Text { "difficulty {number.text(@difficulty)}, seed {@seed}" }
+}
+
+// A mistake in the script that stopped a survey, and the fight that met it.
+pub data Stopped { fault: Fault, label: Label }
+
+// Returns whether every fight passed. `report` gets each line as soon as it's known, and `warn` is
+// told of each fight's first lost launch.
+pub fn run(
+  script: Script,
+  goal: Goal,
+  plan: Plan,
+  report: fn(Str),
+  warn: fn(Loss?, Label),
+) -> Bool {
+  var has_passed = true
+  for difficulty in plan.difficulties {
+    summary = summarize(judge_seeds(script, difficulty, plan.seeds, goal, report, warn), plan.need)
+    report("difficulty {number.text(difficulty)}: {summary}")
+    if summary.passed < summary.total { has_passed = false }
+  }
+
+  has_passed
+}
+
+// Returns an entry for every seed, even if one line stands for them all.
+fn judge_seeds(
+  script: Script,
+  difficulty: Number,
+  seeds: Seeds,
+  goal: Goal,
+  report: fn(Str),
+  warn: fn(Loss?, Label),
+) -> List<Entry> {
+  // What happens before the seed is used would happen with any, so it's labeled with the first.
+  first = Label { difficulty, seed: seeds.first }
+  common = judge_any_seed(script, difficulty, goal, loss => warn(loss, first)) catch fault {
+    fail Stopped { fault, label: first }
+  }
+
+  var entries = List<Entry>()
+  if common is some(verdict) {
+    report("difficulty {number.text(difficulty)}, any seed: {verdict}")
+    for seed in seeds.first..=seeds.last { entries.push(Entry { seed, verdict }) }
+    return entries
+  }
+
+  for seed in seeds.first..=seeds.last {
+    label = Label { difficulty, seed }
+    verdict = judge(
+      Fight { script, difficulty, seed },
+      goal,
+      loss => warn(loss, label),
+    ) catch fault {
+      fail Stopped { fault, label }
+    }
+
+    report("{label}: {verdict}")
+    entries.push(Entry { seed, verdict })
+  }
+
+  entries
+}
 
 pub type Verdict = trapped(Frames) | aims(Frames) | clear(Room)
 
@@ -20,7 +109,7 @@ pub Verdict is Shown {
 
 // Fails with any Fault but aiming. `warn` is told of the first lost launch, as `dodge` would meet
 // it.
-pub fn judge(fight: Fight, goal: Goal, warn: fn(Loss?)) -> Verdict {
+fn judge(fight: Fight, goal: Goal, warn: fn(Loss?)) -> Verdict {
   // Room is only reported for a route that has passed a replay with that much added.
   claim if succeeds and result is :clear(spare) {
     any dodge.roomiest(searched, asked, _) returned answer {
@@ -44,10 +133,9 @@ pub fn judge(fight: Fight, goal: Goal, warn: fn(Loss?)) -> Verdict {
 }
 
 // Returns none if the fight uses its seed, for a draw or a variant, before its search ends.
-pub fn judge_any_seed(fight: Fight, goal: Goal, warn: fn(Loss?)) -> Verdict? {
-  judge(Fight { ..fight, seed: none }, goal, warn) catch Fault { problem: :needs_a_seed, .. } {
-    none
-  }
+fn judge_any_seed(script: Script, difficulty: Number, goal: Goal, warn: fn(Loss?)) -> Verdict? {
+  unseeded = Fight { script, difficulty, seed: none }
+  judge(unseeded, goal, warn) catch Fault { problem: :needs_a_seed, .. } { none }
 }
 
 // A lower rank is worse.
