@@ -65,9 +65,11 @@ fn judge_seeds(
   report: fn(Str),
   warn: fn(Loss?, Label),
 ) -> List<Entry> {
+  var fight = Fight { script, difficulty, seed: none }
+
   // What happens before the seed is used would happen with any, so it's labeled with the first.
   first = Label { difficulty, seed: seeds.first }
-  common = judge_any_seed(script, difficulty, goal, loss => warn(loss, first)) catch fault {
+  common = judge_any_seed(fight, goal, loss => warn(loss, first)) catch fault {
     fail Stopped { fault, label: first }
   }
 
@@ -79,12 +81,9 @@ fn judge_seeds(
   }
 
   for seed in seeds.first..=seeds.last {
+    fight.seed = seed
     label = Label { difficulty, seed }
-    verdict = judge(
-      Fight { script, difficulty, seed },
-      goal,
-      loss => warn(loss, label),
-    ) catch fault {
+    verdict = judge(fight, goal, loss => warn(loss, label)) catch fault {
       fail Stopped { fault, label }
     }
 
@@ -133,8 +132,9 @@ fn judge(fight: Fight, goal: Goal, warn: fn(Loss?)) -> Verdict {
 }
 
 // Returns none if the fight uses its seed, for a draw or a variant, before its search ends.
-fn judge_any_seed(script: Script, difficulty: Number, goal: Goal, warn: fn(Loss?)) -> Verdict? {
-  unseeded = Fight { script, difficulty, seed: none }
+fn judge_any_seed(unseeded: Fight, goal: Goal, warn: fn(Loss?)) -> Verdict? {
+  require unseeded.seed is none
+
   judge(unseeded, goal, warn) catch Fault { problem: :needs_a_seed, .. } { none }
 }
 
