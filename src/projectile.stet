@@ -170,12 +170,12 @@ spec fn has_lost_a_launch() -> Bool { launch returned none }
 spec fn ran_vanish() -> Bool { Projectile.perform(action: :vanish) called }
 
 // Runs the script until it waits, and then moves. Returns the projectiles that this one launched.
-// It's a fault to make more of them than there's `room` for.
+// It's a fault to make more than `quota` of them.
 pub fn Projectile.act(
   edit self,
   script: Script,
   now: Conditions,
-  room: Size,
+  quota: Size,
   edit rng: Rng?,
   edit first_loss: Loss?,
 ) -> List<Projectile> {
@@ -203,9 +203,9 @@ pub fn Projectile.act(
     every child in result { child.is_new_on(now.frame) }
   }
 
-  // It stops at the first child that there's no room for, so one script can't fill the memory.
-  claim if succeeds { result.size <= room }
-  claim children_so_far().size <= room + 1
+  // It stops at the first child that's over the quota, so one script can't fill the memory.
+  claim if succeeds { result.size <= quota }
+  claim children_so_far().size <= quota + 1
 
   // No launch is lost without a record of it or of an earlier one, even if a fault follows.
   claim (first_loss is not none) == (old first_loss is not none or has_lost_a_launch())
@@ -213,7 +213,7 @@ pub fn Projectile.act(
   claim if fails fault { fault.first_loss == first_loss }
 
   spec empty = now.without_player()
-  spec alone = (old self).after_acting(script, empty, room, old rng, old first_loss)
+  spec alone = (old self).after_acting(script, empty, quota, old rng, old first_loss)
   claim if alone is some(expected) {
     succeeds and identical((self, result, rng, first_loss), expected)
   }
@@ -223,7 +223,7 @@ pub fn Projectile.act(
   code = script.patterns[@pattern].code
   spec var passes = 0
   while @resumes_on <= now.frame and @next_instruction < code.size and not @has_vanished {
-    invariant children == children_so_far() and children.size <= room
+    invariant children == children_so_far() and children.size <= quota
     invariant if (old self).is_new_on(now.frame - 1) and code.first() is some(first) {
       Projectile.perform(action: first.action) called
         or @next_instruction == 0 and @resumes_on <= now.frame and not @has_vanished
@@ -232,19 +232,19 @@ pub fn Projectile.act(
     invariant if alone is not none {
       identical(
         self,
-        Projectile.act.given(old self, script, empty, room, old rng, old first_loss)
+        Projectile.act.given(old self, script, empty, quota, old rng, old first_loss)
           .after(passes).self,
       )
         and identical(
           rng,
-          Projectile.act.given(old self, script, empty, room, old rng, old first_loss)
+          Projectile.act.given(old self, script, empty, quota, old rng, old first_loss)
             .after(passes).rng,
         )
         and children
-          == Projectile.act.given(old self, script, empty, room, old rng, old first_loss)
+          == Projectile.act.given(old self, script, empty, quota, old rng, old first_loss)
             .after(passes).children
         and first_loss
-          == Projectile.act.given(old self, script, empty, room, old rng, old first_loss)
+          == Projectile.act.given(old self, script, empty, quota, old rng, old first_loss)
             .after(passes).first_loss
     }
 
@@ -256,7 +256,7 @@ pub fn Projectile.act(
     }
 
     if take child is some(launched) {
-      if children.size >= room {
+      if children.size >= quota {
         fail Fault { problem: :too_many, at: instruction.at, frame: now.frame, first_loss }
       }
 
@@ -420,11 +420,11 @@ pub fn Projectile.after_acting(
   take self,
   script: Script,
   now: Conditions,
-  room: Size,
+  quota: Size,
   take rng: Rng?,
   take first_loss: Loss?,
 ) -> (Projectile, List<Projectile>, Rng?, Loss?)? {
-  children = @act(script, now, room, edit rng, edit first_loss) catch _ { return none }
+  children = @act(script, now, quota, edit rng, edit first_loss) catch _ { return none }
   (self, children, rng, first_loss)
 }
 

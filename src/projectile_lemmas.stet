@@ -7,24 +7,25 @@ pub proof fn act_ignores_seed(
   actor: Projectile,
   script: Script,
   now: Conditions,
-  room: Size,
+  quota: Size,
   rng: Rng?,
   loss: Loss?,
 ) {
-  require actor.after_acting(script, now.without_seed(), room, none, loss) is not none
-  require actor.after_acting(script, now, room, rng, loss) is not none
-  claim actor.after_acting(script, now.without_seed(), room, none, loss)
+  require actor.after_acting(script, now.without_seed(), quota, none, loss) is not none
+  require actor.after_acting(script, now, quota, rng, loss) is not none
+  claim actor.after_acting(script, now.without_seed(), quota, none, loss)
       is some((moved, children, unused, lost))
     and unused is none
     and identical(
-      actor.after_acting(script, now, room, rng, loss),
+      actor.after_acting(script, now, quota, rng, loss),
       some((moved, children, rng, lost)),
     )
 
-  spec unseeded = Projectile.act.given(actor, script, now.without_seed(), room, none, loss).passes()
-  spec seeded = Projectile.act.given(actor, script, now, room, rng, loss).passes()
-  passes_ignore_seed(actor, script, now, room, rng, loss, unseeded)
-  passes_ignore_seed(actor, script, now, room, rng, loss, seeded)
+  spec unseeded =
+    Projectile.act.given(actor, script, now.without_seed(), quota, none, loss).passes()
+  spec seeded = Projectile.act.given(actor, script, now, quota, rng, loss).passes()
+  passes_ignore_seed(actor, script, now, quota, rng, loss, unseeded)
+  passes_ignore_seed(actor, script, now, quota, rng, loss, seeded)
   prove unseeded == seeded
 }
 
@@ -33,33 +34,34 @@ proof fn passes_ignore_seed(
   actor: Projectile,
   script: Script,
   now: Conditions,
-  room: Size,
+  quota: Size,
   rng: Rng?,
   loss: Loss?,
   n: Int,
 ) {
-  require actor.after_acting(script, now.without_seed(), room, none, loss) is not none
-  require actor.after_acting(script, now, room, rng, loss) is not none
+  require actor.after_acting(script, now.without_seed(), quota, none, loss) is not none
+  require actor.after_acting(script, now, quota, rng, loss) is not none
   require n >= 0
-  require Projectile.act.given(actor, script, now.without_seed(), room, none, loss).reaches(n)
-    or Projectile.act.given(actor, script, now, room, rng, loss).reaches(n)
-  claim n <= Projectile.act.given(actor, script, now.without_seed(), room, none, loss).passes()
-  claim n <= Projectile.act.given(actor, script, now, room, rng, loss).passes()
-  claim Projectile.act.given(actor, script, now.without_seed(), room, none, loss).after(n).rng
+  require Projectile.act.given(actor, script, now.without_seed(), quota, none, loss).reaches(n)
+    or Projectile.act.given(actor, script, now, quota, rng, loss).reaches(n)
+  claim n <= Projectile.act.given(actor, script, now.without_seed(), quota, none, loss).passes()
+  claim n <= Projectile.act.given(actor, script, now, quota, rng, loss).passes()
+  claim Projectile.act.given(actor, script, now.without_seed(), quota, none, loss).after(n).rng
       is none
-    and identical(Projectile.act.given(actor, script, now, room, rng, loss).after(n).rng, rng)
-    and Projectile.act.given(actor, script, now, room, rng, loss).after(n).self
-      == Projectile.act.given(actor, script, now.without_seed(), room, none, loss).after(n).self
-    and Projectile.act.given(actor, script, now, room, rng, loss).after(n).children
-      == Projectile.act.given(actor, script, now.without_seed(), room, none, loss).after(n).children
-    and Projectile.act.given(actor, script, now, room, rng, loss).after(n).first_loss
-      == Projectile.act.given(actor, script, now.without_seed(), room, none, loss)
+    and identical(Projectile.act.given(actor, script, now, quota, rng, loss).after(n).rng, rng)
+    and Projectile.act.given(actor, script, now, quota, rng, loss).after(n).self
+      == Projectile.act.given(actor, script, now.without_seed(), quota, none, loss).after(n).self
+    and Projectile.act.given(actor, script, now, quota, rng, loss).after(n).children
+      == Projectile.act.given(actor, script, now.without_seed(), quota, none, loss)
+        .after(n).children
+    and Projectile.act.given(actor, script, now, quota, rng, loss).after(n).first_loss
+      == Projectile.act.given(actor, script, now.without_seed(), quota, none, loss)
         .after(n).first_loss
 
   if n > 0 {
-    passes_ignore_seed(actor, script, now, room, rng, loss, n - 1)
+    passes_ignore_seed(actor, script, now, quota, rng, loss, n - 1)
     before =
-      Projectile.act.given(actor, script, now.without_seed(), room, none, loss).after(n - 1).self
+      Projectile.act.given(actor, script, now.without_seed(), quota, none, loss).after(n - 1).self
     code = script.patterns[actor.pattern].code
     if code.get(before.next_instruction) is some(instruction) {
       ready = Projectile { ..before, next_instruction: before.next_instruction + 1 }

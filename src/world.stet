@@ -88,9 +88,9 @@ spec fn World.round_of(self, count: Int, script: Script, now: Conditions) -> Rou
 
   last = try @projectiles.get(count - 1)
   earlier = try @round_of(count - 1, script, now)
-  room = max(1_000_000 - @projectiles.size - earlier.children.size, 0)
+  quota = max(1_000_000 - @projectiles.size - earlier.children.size, 0)
   (actor, children, rng, first_loss) =
-    try last.after_acting(script, now, room, earlier.rng, earlier.first_loss)
+    try last.after_acting(script, now, quota, earlier.rng, earlier.first_loss)
   moves = if actor.has_vanished {
     earlier.moves
   } else {
@@ -160,8 +160,8 @@ pub fn World.next(take self, fight: Fight, player: Point?) -> World uses nothing
     }
 
     from = each.position
-    room = max_projectiles - alive - children.size
-    children.append(each.act(fight.script, now, room, edit rng, edit first_loss))
+    quota = max_projectiles - alive - children.size
+    children.append(each.act(fight.script, now, quota, edit rng, edit first_loss))
     if not each.has_vanished { tracks.push(each.track_from(from)) }
   }
 

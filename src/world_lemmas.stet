@@ -59,9 +59,9 @@ proof fn round_ignores_seed(world: World, count: Int, script: Script, now: Condi
     if world.without_seed().round_of(count, script, now.without_seed()) is not none
         and world.round_of(count, script, now) is not none
         and world.round_of(count - 1, script, now) is some(earlier) {
-      room = max(1_000_000 - world.projectiles.size - earlier.children.size, 0)
+      quota = max(1_000_000 - world.projectiles.size - earlier.children.size, 0)
       last = world.projectiles[count - 1]
-      projectile.act_ignores_seed(last, script, now, room, earlier.rng, earlier.first_loss)
+      projectile.act_ignores_seed(last, script, now, quota, earlier.rng, earlier.first_loss)
     }
   }
 }
