@@ -39,29 +39,24 @@ proof fn passes_ignore_seed(
   loss: Loss?,
   n: Int,
 ) {
+  spec unseeded = Projectile.act.given(actor, script, now.without_seed(), quota, none, loss)
+  spec seeded = Projectile.act.given(actor, script, now, quota, rng, loss)
+
   require actor.after_acting(script, now.without_seed(), quota, none, loss) is not none
   require actor.after_acting(script, now, quota, rng, loss) is not none
-  require n >= 0
-  require Projectile.act.given(actor, script, now.without_seed(), quota, none, loss).reaches(n)
-    or Projectile.act.given(actor, script, now, quota, rng, loss).reaches(n)
-  claim n <= Projectile.act.given(actor, script, now.without_seed(), quota, none, loss).passes()
-  claim n <= Projectile.act.given(actor, script, now, quota, rng, loss).passes()
-  claim Projectile.act.given(actor, script, now.without_seed(), quota, none, loss).after(n).rng
-      is none
-    and identical(Projectile.act.given(actor, script, now, quota, rng, loss).after(n).rng, rng)
-    and Projectile.act.given(actor, script, now, quota, rng, loss).after(n).self
-      == Projectile.act.given(actor, script, now.without_seed(), quota, none, loss).after(n).self
-    and Projectile.act.given(actor, script, now, quota, rng, loss).after(n).children
-      == Projectile.act.given(actor, script, now.without_seed(), quota, none, loss)
-        .after(n).children
-    and Projectile.act.given(actor, script, now, quota, rng, loss).after(n).first_loss
-      == Projectile.act.given(actor, script, now.without_seed(), quota, none, loss)
-        .after(n).first_loss
+  require n >= 0, unseeded.reaches(n) or seeded.reaches(n)
+
+  claim n <= unseeded.passes()
+  claim n <= seeded.passes()
+  claim unseeded.after(n).rng is none
+    and identical(seeded.after(n).rng, rng)
+    and seeded.after(n).self == unseeded.after(n).self
+    and seeded.after(n).children == unseeded.after(n).children
+    and seeded.after(n).first_loss == unseeded.after(n).first_loss
 
   if n > 0 {
     passes_ignore_seed(actor, script, now, quota, rng, loss, n - 1)
-    before =
-      Projectile.act.given(actor, script, now.without_seed(), quota, none, loss).after(n - 1).self
+    before = unseeded.after(n - 1).self
     code = script.patterns[actor.pattern].code
     if code.get(before.next_instruction) is some(instruction) {
       ready = Projectile { ..before, next_instruction: before.next_instruction + 1 }
@@ -105,15 +100,16 @@ pub spec fn launches_alike(script: Script, order: Launch, launcher: Context, rng
 }
 
 pub proof fn launch_ignores_seed(script: Script, order: Launch, launcher: Context, rng: Rng?) {
+  spec unseeded = launch.given(script, order, launcher.without_seed(), none)
+  spec seeded = launch.given(script, order, launcher, rng)
   claim launches_alike(script, order, launcher, rng)
 
   if after_launching(script, order, launcher.without_seed(), none) is not none
       and after_launching(script, order, launcher, rng) is not none {
     prove every n in 0..order.arguments.size + 1 {
-      launch.given(script, order, launcher.without_seed(), none).after(n).rng is none
-        and identical(launch.given(script, order, launcher, rng).after(n).rng, rng)
-        and launch.given(script, order, launcher, rng).after(n).variables
-          == launch.given(script, order, launcher.without_seed(), none).after(n).variables
+      unseeded.after(n).rng is none
+        and identical(seeded.after(n).rng, rng)
+        and seeded.after(n).variables == unseeded.after(n).variables
     } by {
       if n > 0 {
         expression.ignores_seed(order.arguments[n - 1], launcher, rng)
