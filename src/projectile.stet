@@ -120,24 +120,21 @@ pub fn launch(script: Script, order: Launch, launcher: Context, edit rng: Rng?) 
       and asked.arguments.is_prefix_of(child.variables)
   }
 
+  // A launch that works with no player does the same with any.
   spec alone = after_launching(script, order, launcher.without_player(), old rng)
   claim if alone is some(expected) { succeeds and identical((result, rng), expected) }
 
   var variables = List<Number>.filled(script.patterns[order.pattern].variable_count, 0)
   for slot, argument in order.arguments {
+    // The parameters so far are the ones that `request` asks for.
     invariant outcomes(order.arguments[..slot], launcher, old rng) returns (values, after)
       and values.is_prefix_of(variables)
       and identical(rng, after)
-    invariant if alone is not none {
-      identical(
-        variables,
-        launch.given(script, order, launcher.without_player(), old rng).after(slot).variables,
-      )
-        and identical(
-          rng,
-          launch.given(script, order, launcher.without_player(), old rng).after(slot).rng,
-        )
-    }
+
+    // It keeps in step with the same launch with no player.
+    spec twin = launch.given(script, order, launcher.without_player(), old rng).after(slot)
+
+    invariant if alone is not none { identical((variables, rng), (twin.variables, twin.rng)) }
 
     variables[slot] = argument.evaluate(launcher, edit rng)
   }
@@ -212,6 +209,7 @@ pub fn Projectile.act(
   claim if old first_loss is not none { first_loss == old first_loss }
   claim if fails fault { fault.first_loss == first_loss }
 
+  // If it can act with no player, it does the same with any.
   spec empty = now.without_player()
   spec alone = (old self).after_acting(script, empty, quota, old rng, old first_loss)
   claim if alone is some(expected) {
@@ -223,29 +221,24 @@ pub fn Projectile.act(
   code = script.patterns[@pattern].code
   spec var passes = 0
   while @resumes_on <= now.frame and @next_instruction < code.size and not @has_vanished {
+    // No child has been left out.
     invariant children == children_so_far() and children.size <= quota
+
+    // A new projectile has run its first instruction, or is about to.
     invariant if (old self).is_new_on(now.frame - 1) and code.first() is some(first) {
       Projectile.perform(action: first.action) called
         or @next_instruction == 0 and @resumes_on <= now.frame and not @has_vanished
     }
 
+    // It keeps in step with the same call with no player.
+    spec twin =
+      Projectile.act.given(old self, script, empty, quota, old rng, old first_loss).after(passes)
+
     invariant if alone is not none {
       identical(
-        self,
-        Projectile.act.given(old self, script, empty, quota, old rng, old first_loss)
-          .after(passes).self,
+        (self, children, rng, first_loss),
+        (twin.self, twin.children, twin.rng, twin.first_loss),
       )
-        and identical(
-          rng,
-          Projectile.act.given(old self, script, empty, quota, old rng, old first_loss)
-            .after(passes).rng,
-        )
-        and children
-          == Projectile.act.given(old self, script, empty, quota, old rng, old first_loss)
-            .after(passes).children
-        and first_loss
-          == Projectile.act.given(old self, script, empty, quota, old rng, old first_loss)
-            .after(passes).first_loss
     }
 
     spec passes += 1
@@ -332,6 +325,7 @@ fn Projectile.perform(
     }
   }
 
+  // An action that works with no player does the same with any.
   spec alone = (old self).after_performing(action, script, now.without_player(), old rng)
   claim if alone is some(expected) { succeeds and identical((self, result, rng), expected) }
 
@@ -414,7 +408,8 @@ fn advance(edit under_way: Ramp?) -> Int? {
 }
 
 // A claim can't make a call that edits, so these make one on copies, and return none if it fails.
-// Claims use them to say that a call which works with no player does the same with any player.
+// Claims use them to say what a call did, and to compare two calls: one with no player against one
+// with any, and in the lemmas, one with no seed against one with any.
 
 pub fn Projectile.after_acting(
   take self,

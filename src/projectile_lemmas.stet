@@ -11,8 +11,12 @@ pub proof fn act_ignores_seed(
   rng: Rng?,
   loss: Loss?,
 ) {
+  spec unseeded = Projectile.act.given(actor, script, now.without_seed(), quota, none, loss)
+  spec seeded = Projectile.act.given(actor, script, now, quota, rng, loss)
+
   require actor.after_acting(script, now.without_seed(), quota, none, loss) is not none
   require actor.after_acting(script, now, quota, rng, loss) is not none
+
   claim actor.after_acting(script, now.without_seed(), quota, none, loss)
       is some((moved, children, unused, lost))
     and unused is none
@@ -21,12 +25,9 @@ pub proof fn act_ignores_seed(
       some((moved, children, rng, lost)),
     )
 
-  spec unseeded =
-    Projectile.act.given(actor, script, now.without_seed(), quota, none, loss).passes()
-  spec seeded = Projectile.act.given(actor, script, now, quota, rng, loss).passes()
-  passes_ignore_seed(actor, script, now, quota, rng, loss, unseeded)
-  passes_ignore_seed(actor, script, now, quota, rng, loss, seeded)
-  prove unseeded == seeded
+  passes_ignore_seed(actor, script, now, quota, rng, loss, unseeded.passes())
+  passes_ignore_seed(actor, script, now, quota, rng, loss, seeded.passes())
+  prove unseeded.passes() == seeded.passes()
 }
 
 // If either run gets through `n` instructions, so does the other, and they've done the same.

@@ -141,22 +141,19 @@ pub fn World.next(take self, fight: Fight, player: Point?) -> World uses nothing
   var tracks = take @tracks, first_loss = @first_loss
   tracks.clear()
   for at, edit each in projectiles {
-    invariant (old self).round_of(at, fight.script, now) is some(round) and identical(round, Round {
-      actors: projectiles[..at],
-      moves: tracks,
-      children,
-      rng,
-      first_loss,
-    })
+    // What's been done is the round of those before `at`, and the rest haven't been touched.
+    spec so_far = Round { actors: projectiles[..at], moves: tracks, children, rng, first_loss }
 
-    invariant alive + children.size <= max_projectiles
+    invariant (old self).round_of(at, fight.script, now) is some(round) and identical(round, so_far)
     invariant identical(projectiles[at..], (old @projectiles)[at..])
+    invariant alive + children.size <= max_projectiles
+
+    // It keeps in step with the same frame with no player.
+    spec twin = World.next.given(old self, fight, none).after(at)
+
     invariant if (old self).next(fight, none) returns _ {
-      projectiles == World.next.given(old self, fight, none).after(at).projectiles
-        and tracks == World.next.given(old self, fight, none).after(at).tracks
-        and children == World.next.given(old self, fight, none).after(at).children
-        and identical(rng, World.next.given(old self, fight, none).after(at).rng)
-        and first_loss == World.next.given(old self, fight, none).after(at).first_loss
+      identical((projectiles, tracks, children), (twin.projectiles, twin.tracks, twin.children))
+        and identical((rng, first_loss), (twin.rng, twin.first_loss))
     }
 
     from = each.position
@@ -165,6 +162,7 @@ pub fn World.next(take self, fight: Fight, player: Point?) -> World uses nothing
     if not each.has_vanished { tracks.push(each.track_from(from)) }
   }
 
+  // The round is complete, and the next frame is put together from it.
   prove (old self).round_of(projectiles.size, fight.script, now) is some(round)
     and identical(round, Round { actors: projectiles, moves: tracks, children, rng, first_loss })
   launched = launched_before + children.size
