@@ -8,9 +8,18 @@ import ./track { Track }
 const few = 16
 
 // Crowds are found by counting the tracks that end in each square of about 8 pixels. Squares that
-// are far enough apart share a count, which only costs time.
+// are far enough apart share a count, which only costs time. These squares have nothing to do with
+// the index's buckets, and either size can be tuned alone. Each is a power of two, to divide
+// quickly.
 const square_size = 8192
 const squares_across = 64
+
+// Tracks that stray further than this from their middle are more than one crowd.
+const widest_gap = 2 * square_size
+
+// A Track has to name a pattern, but an outline isn't any projectile's. Nothing reads this, since
+// the search only asks whether the player is hit, and never by what.
+const outline_pattern = 0
 
 // With no parts, `outline` is a projectile's own track. Otherwise it's the track of a disc that's
 // large enough to cover all the parts, at every moment.
@@ -182,12 +191,12 @@ fn outline_around(middle: Stride, tracks: [Track]) -> Track? {
     }
 
     gap = middle.gap_to(track.path())
-    if gap > 2 * square_size { return none }
+    if gap > widest_gap { return none }
 
     size = max(size, track.size + gap)
     are_all_new = are_all_new and track.from is none
   }
 
   from = if are_all_new { none } else { some(middle.from) }
-  Track { ..tracks[0], size: try NonNegative.of(size), from, to: middle.to }
+  Track { pattern: outline_pattern, size: try NonNegative.of(size), from, to: middle.to }
 }

@@ -5,7 +5,8 @@ import ./number { NonNegative }
 import ./stride { Stride }
 import ./track { Track }
 
-// This is about 8 pixels. The search divides by it all the time, so it's a power of two.
+// This is about 8 pixels. The search divides by it all the time, so it's a power of two. It
+// needn't agree with the squares that bundle.stet counts crowds in.
 const bucket_size = 8192
 const buckets_across = geometry.field_size / bucket_size + 1
 
@@ -26,7 +27,8 @@ data Area { left: Int, right: Int, top: Int, bottom: Int }
 
 // Returns the buckets that a track might reach into. If it's off the field, the area is empty.
 fn area_of(track: Track, player_size: NonNegative) -> Area {
-  (from, to, reach) = (track.from else track.to, track.to, track.size + player_size)
+  Stride { from, to } = track.path()
+  reach = track.size + player_size
   Area {
     left: max((min(from.x, to.x) - reach).floor_div(bucket_size), 0),
     right: min((max(from.x, to.x) + reach).floor_div(bucket_size), buckets_across - 1),
@@ -154,7 +156,7 @@ proof fn shares_a_bucket(track: Track, player_size: NonNegative, player: Stride)
       and reached.has(row * buckets_across + column)
   }
 
-  swept = Stride { from: track.from else track.to, to: track.to }
+  swept = track.path()
   stride.meeting_is_near(swept, track.size + player_size, player)
   prove if track.meets(player, player_size) { swept.is_near(track.size + player_size, player) }
 }

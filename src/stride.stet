@@ -43,7 +43,9 @@ pub spec fn Stride.is_near(self, reach: Int, other: Stride) -> Bool {
     and min(other.from.y, other.to.y) <= max(@from.y, @to.y) + reach
 }
 
-// The two are never further apart than this.
+// The two are never further apart than this. It's measured along the axes, as the distance across
+// plus the distance down, which needs no square root and so no rounding. That's never less than the
+// straight distance, so an outline that's sized by it can only be too large, which just costs time.
 pub fn Stride.gap_to(self, other: Stride) -> Int {
   at_start = (@from.x - other.from.x).abs() + (@from.y - other.from.y).abs()
   max(at_start, (@to.x - other.to.x).abs() + (@to.y - other.to.y).abs())
