@@ -157,6 +157,6 @@ proof fn shares_a_bucket(track: Track, player_size: NonNegative, player: Stride)
   }
 
   swept = track.path()
-  stride.meeting_is_near(swept, track.size + player_size, player)
-  prove if track.meets(player, player_size) { swept.is_near(track.size + player_size, player) }
+  stride.boxes_meet_too(swept, track.size + player_size, player)
+  prove if track.meets(player, player_size) { swept.boxes_meet(track.size + player_size, player) }
 }

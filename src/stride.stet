@@ -36,7 +36,7 @@ pub spec fn Stride.meets(self, reach: Int, other: Stride) -> Bool {
 }
 
 // Whether the boxes around the two strides are within reach of each other along both axes.
-pub spec fn Stride.is_near(self, reach: Int, other: Stride) -> Bool {
+pub spec fn Stride.boxes_meet(self, reach: Int, other: Stride) -> Bool {
   min(@from.x, @to.x) - reach <= max(other.from.x, other.to.x)
     and min(other.from.x, other.to.x) <= max(@from.x, @to.x) + reach
     and min(@from.y, @to.y) - reach <= max(other.from.y, other.to.y)

@@ -1,34 +1,74 @@
-// Why a few sums and products settle what happens at every instant of a move.
+// Three facts about every instant of a move, each of which saves the code from looking at them all.
+//
+// - Strides only meet if the boxes around them do, so `comes_within` and the index can skip the
+//   rest.
+// - A stride meets all that another does if its reach is longer by their gap, so a bundle's outline
+//   can stand for its parts.
+// - The instant when two are nearest decides whether they meet, so a few sums and products settle
+//   it.
 part of stride
 
-pub proof fn meeting_is_near(one: Stride, reach: Reach, other: Stride) {
-  claim if one.meets(reach, other) { one.is_near(reach, other) }
+// Boxes
+
+pub proof fn boxes_meet_too(one: Stride, reach: Reach, other: Stride) {
+  claim if one.meets(reach, other) { one.boxes_meet(reach, other) }
 
   (x, y) = (one.from.x - other.from.x, one.from.y - other.from.y)
   needs_both_axes(reach, x, y, one.to.x - other.to.x - x, one.to.y - other.to.y - y)
 }
 
+// A point that stays too far away along one axis is never within reach.
+proof fn needs_both_axes(reach: Int, x: Int, y: Int, dx: Int, dy: Int) {
+  require reach >= 0
+
+  spec meets_on_both = meets_on_axis(reach, x, dx) and meets_on_axis(reach, y, dy)
+  claim if is_ever_within(reach, x, y, dx, dy) { meets_on_both }
+
+  prove every instant: Instant {
+    if is_within_at(instant, reach, x, y, dx, dy) { meets_on_both }
+  } by {
+    along_axis(instant.part, instant.whole, reach, x, dx)
+    along_axis(instant.part, instant.whole, reach, y, dy)
+  }
+}
+
+spec fn meets_on_axis(reach: Int, x: Int, dx: Int) -> Bool {
+  min(x, x + dx) <= reach and max(x, x + dx) >= -reach
+}
+
+proof fn along_axis(part: Int, whole: Int, reach: Int, x: Int, dx: Int) {
+  require 0 <= part <= whole, whole > 0, reach >= 0
+
+  spec then = whole * x + part * dx
+  claim then * then >= 0
+  claim if then * then <= (whole * reach) * (whole * reach) { meets_on_axis(reach, x, dx) }
+
+  root_is_at_most(then, whole * reach)
+}
+
+// Gaps
+
 // Whatever one stride meets, another does too, if its reach is longer by the gap between them.
-pub proof fn meets_from_nearby(one: Stride, reach: Int, near: Stride, longer: Int, other: Stride) {
-  require reach >= 0, reach + near.gap_to(one) <= longer
-  claim if one.meets(reach, other) { near.meets(longer, other) }
+pub proof fn meets_across_gap(one: Stride, reach: Int, cover: Stride, longer: Int, other: Stride) {
+  require reach >= 0, reach + cover.gap_to(one) <= longer
+  claim if one.meets(reach, other) { cover.meets(longer, other) }
 
   // The same goes for just the last instant.
   claim if one.to.is_within(reach, other.to) {
-    near.to.is_within(longer, other.to) and near.meets(longer, other)
+    cover.to.is_within(longer, other.to) and cover.meets(longer, other)
   }
 
   (x, y) = (one.from.x - other.from.x, one.from.y - other.from.y)
   (dx, dy) = (one.to.x - other.to.x - x, one.to.y - other.to.y - y)
-  (u, v) = (near.from.x - other.from.x, near.from.y - other.from.y)
-  (du, dv) = (near.to.x - other.to.x - u, near.to.y - other.to.y - v)
+  (u, v) = (cover.from.x - other.from.x, cover.from.y - other.from.y)
+  (du, dv) = (cover.to.x - other.to.x - u, cover.to.y - other.to.y - v)
   prove every instant: Instant {
     if is_within_at(instant, reach, x, y, dx, dy) {
       is_within_at(instant, longer, u, v, du, dv) and is_ever_within(longer, u, v, du, dv)
     }
   } by {
     Instant { part, whole } = instant
-    stays_near(part, whole, longer - reach, u - x, v - y, u + du - x - dx, v + dv - y - dy)
+    stays_within_gap(part, whole, longer - reach, u - x, v - y, u + du - x - dx, v + dv - y - dy)
     triangle(
       whole * x + part * dx,
       whole * y + part * dy,
@@ -45,7 +85,7 @@ pub proof fn meets_from_nearby(one: Stride, reach: Int, near: Stride, longer: In
 }
 
 // A point that's within `gap` steps along the axes of 0,0 at both ends of its move is all the way.
-proof fn stays_near(part: Int, whole: Int, gap: Int, x: Int, y: Int, end_x: Int, end_y: Int) {
+proof fn stays_within_gap(part: Int, whole: Int, gap: Int, x: Int, y: Int, end_x: Int, end_y: Int) {
   spec then_x = (whole - part) * x + part * end_x
   spec then_y = (whole - part) * y + part * end_y
   claim if 0 <= part <= whole and x.abs() + y.abs() <= gap and end_x.abs() + end_y.abs() <= gap {
@@ -74,42 +114,7 @@ proof fn step_along_axis(x: Int, y: Int, reach: Int, u: Int) {
   root_is_at_most(x, reach)
 }
 
-proof fn square_keeps_order(a: Int, b: Int) {
-  claim if 0 <= a <= b { a * a <= b * b }
-}
-
-// A point that stays too far away along one axis is never within reach.
-proof fn needs_both_axes(reach: Int, x: Int, y: Int, dx: Int, dy: Int) {
-  require reach >= 0
-
-  spec is_near = is_near_on_axis(reach, x, dx) and is_near_on_axis(reach, y, dy)
-  claim if is_ever_within(reach, x, y, dx, dy) { is_near }
-
-  prove every instant: Instant {
-    if is_within_at(instant, reach, x, y, dx, dy) { is_near }
-  } by {
-    along_axis(instant.part, instant.whole, reach, x, dx)
-    along_axis(instant.part, instant.whole, reach, y, dy)
-  }
-}
-
-spec fn is_near_on_axis(reach: Int, x: Int, dx: Int) -> Bool {
-  min(x, x + dx) <= reach and max(x, x + dx) >= -reach
-}
-
-proof fn along_axis(part: Int, whole: Int, reach: Int, x: Int, dx: Int) {
-  require 0 <= part <= whole, whole > 0, reach >= 0
-
-  spec then = whole * x + part * dx
-  claim then * then >= 0
-  claim if then * then <= (whole * reach) * (whole * reach) { is_near_on_axis(reach, x, dx) }
-
-  root_is_at_most(then, whole * reach)
-}
-
-proof fn root_is_at_most(a: Int, b: Int) {
-  claim if b >= 0 and a * a <= b * b { -b <= a <= b }
-}
+// The nearest instant
 
 // It's within reach at some instant exactly if it is when it's nearest.
 proof fn nearest_decides(reach: Int, x: Int, y: Int, dx: Int, dy: Int) {
@@ -175,10 +180,6 @@ proof fn nearest_between(
   }
 }
 
-proof fn one_instant_is_enough(instant: Instant, reach: Int, x: Int, y: Int, dx: Int, dy: Int) {
-  claim if is_within_at(instant, reach, x, y, dx, dy) { is_ever_within(reach, x, y, dx, dy) }
-}
-
 // A point that doesn't begin by getting nearer never does.
 proof fn recedes(part: Int, whole: Int, reach: Int, x: Int, y: Int, dx: Int, dy: Int) {
   require x * dx + y * dy >= 0
@@ -207,6 +208,20 @@ proof fn off_the_line(part: Int, whole: Int, reach: Int, x: Int, y: Int, dx: Int
   prove distance * travel == cross * cross * (whole * whole) + along * along
   square_is_nonnegative(along)
   scaling_keeps_order(distance, (whole * reach) * (whole * reach), travel)
+}
+
+// Small facts for the lemmas above
+
+proof fn one_instant_is_enough(instant: Instant, reach: Int, x: Int, y: Int, dx: Int, dy: Int) {
+  claim if is_within_at(instant, reach, x, y, dx, dy) { is_ever_within(reach, x, y, dx, dy) }
+}
+
+proof fn root_is_at_most(a: Int, b: Int) {
+  claim if b >= 0 and a * a <= b * b { -b <= a <= b }
+}
+
+proof fn square_keeps_order(a: Int, b: Int) {
+  claim if 0 <= a <= b { a * a <= b * b }
 }
 
 proof fn square_is_nonnegative(a: Int) { claim a * a >= 0 }

@@ -34,5 +34,5 @@ pub proof fn Track.meets_what_it_covers(self, other: Track, player: Stride, size
   claim if @covers(other) and other.meets(player, size) { @meets(player, size) }
 
   if not @covers(other) { return }
-  stride.meets_from_nearby(other.path(), other.size + size, @path(), @size + size, player)
+  stride.meets_across_gap(other.path(), other.size + size, @path(), @size + size, player)
 }
