@@ -30,14 +30,25 @@ spec fn keeps_to(speed: Int, route: Route, frame: Frames) -> Bool {
   }
 }
 
-// What else it takes to get through one frame, by a step from one point to another.
-spec fn is_safe(world: World, player: Player, from: Point, to: Point) -> Bool {
-  0 <= to.x <= 240_000
-    and 0 <= to.y <= 240_000
+// The player's step from the frame before to this one. On frame 0, they stand still.
+spec fn step_on(frame: Frames, route: Route) -> Stride {
+  require frame <= route.last_frame()
+
+  Stride { from: route.position_on(max(frame - 1, 0)), to: route.position_on(frame) }
+}
+
+// All that it takes to get through a frame on which this is the world.
+spec fn is_safe(frame: Frames, world: World, route: Route, player: Player) -> Bool {
+  require frame <= route.last_frame()
+
+  step = step_on(frame, route)
+  keeps_to(player.speed, route, frame)
+    and 0 <= step.to.x <= 240_000
+    and 0 <= step.to.y <= 240_000
     and every each in world.projectiles {
-      squared_distance(each.position, to) > squared(each.size + player.size)
+      squared_distance(each.position, step.to) > squared(each.size + player.size)
     }
-    and every track in world.tracks { not track.meets(Stride { from, to }, player.size) }
+    and every track in world.tracks { not track.meets(step, player.size) }
 }
 
 // The world on a frame of a replay.
@@ -51,9 +62,7 @@ spec fn world_on(frame: Frames, fight: Fight, route: Route) -> World fails Fault
 pub spec fn is_safe_on(frame: Frames, fight: Fight, route: Route, player: Player) -> Bool {
   require frame <= route.last_frame()
 
-  world_on(frame, fight, route) returns world
-    and keeps_to(player.speed, route, frame)
-    and is_safe(world, player, route.position_on(max(frame - 1, 0)), route.position_on(frame))
+  world_on(frame, fight, route) returns world and is_safe(frame, world, route, player)
 }
 
 // This measures the whole move, since the positions on the way are rounded.
@@ -73,16 +82,19 @@ proof fn are_never_too_far(a: Point, b: Point, distance: Int) {
   claim if distance > Int.max_value() { squared_distance(a, b) <= squared(distance) }
 }
 
-fn judge(world: World, player: Player, from: Point, to: Point) -> Mishap? {
-  claim (result is none) == is_safe(world, player, from, to)
+// Says what went wrong on this world's frame. If several things did, it's the first one here.
+fn judge(world: World, route: Route, player: Player, step: Stride) -> Mishap? {
+  require world.frame <= route.last_frame()
+  proved require step == step_on(world.frame, route)
+  claim (result is none) == is_safe(world.frame, world, route, player)
 
-  if not to.is_on_field() { return :off_field }
-  if world.projectiles.first_where(each => each.position.is_within(each.size + player.size, to))
-      is some(shot) {
-    return :hit(shot)
-  }
+  if is_too_fast(player.speed, route, world.frame) { return :too_fast }
+  if not step.to.is_on_field() { return :off_field }
+  shot =
+    world.projectiles.first_where(each => each.position.is_within(each.size + player.size, step.to))
+  if shot is some(touching) { return :hit(touching) }
 
-  :crossed(try world.tracks.first_where(track => track.touches(Stride { from, to }, player.size)))
+  :crossed(try world.tracks.first_where(track => track.touches(step, player.size)))
 }
 
 // Plays until the route ends or something goes wrong. `watch` sees each frame before the last.
@@ -107,26 +119,23 @@ pub fn replay(fight: Fight, route: Route, player: Player, watch: fn(World)) -> E
   claim if fight.unaimed_on(route.last_frame()) is not none { succeeds }
 
   proof passes_through(fight, 0, route.last_frame())
-  var from = route.position_on(0), to = from, world = World.new(fight, to)
+  start = route.position_on(0)
+  var step = Stride { from: start, to: start }, world = World.new(fight, start)
   loop {
-    invariant from == route.position_on(max(world.frame - 1, 0))
-      and to == route.position_on(world.frame)
+    invariant step == step_on(world.frame, route)
     invariant world_on(world.frame, fight, route) returns expected and identical(world, expected)
     invariant if fight.unaimed_on(world.frame) is some(alone) { identical(world, alone) }
 
     // The loop only gets this far if every earlier frame was judged safe.
     invariant every frame in 0..world.frame { is_safe_on(frame, fight, route, player) }
 
-    if is_too_fast(player.speed, route, world.frame) { return Ending { world, mishap: :too_fast } }
-
-    mishap = judge(world, player, from, to)
+    mishap = judge(world, route, player, step)
     if mishap is not none or world.frame == route.last_frame() { return Ending { world, mishap } }
 
     watch(world)
-    from = to
-    to = route.position_on(world.frame + 1)
+    step = Stride { from: step.to, to: route.position_on(world.frame + 1) }
     proof passes_through(fight, world.frame + 1, route.last_frame())
-    world = world.next(fight, to)
+    world = world.next(fight, step.to)
   }
 }
 

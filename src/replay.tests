@@ -102,6 +102,14 @@ test "the highest speed is enough for the longest move" {
   expect not is_too_fast(1_000_000_000_000, path, 1) and is_too_fast(0, path, 1)
 }
 
+test "on one frame, speed is reported first, then leaving the field, and then a hit" {
+  var path = Route.starting_at(Point { x: 0, y: 0 })
+  path.add(route.Waypoint { frame: 1, position: Point { x: -2, y: 0 } })
+  fight = boss_doing("launch spark(x: 0, y: 0)")
+  expect replay(fight, path, Player { speed: 1, size: 0 }, _ => {}).mishap is some(:too_fast)
+  expect replay(fight, path, Player { speed: 2, size: 0 }, _ => {}).mishap is some(:off_field)
+}
+
 test "a route that leaves the field fails" {
   var path = Route.starting_at(Point { x: 0, y: 0 })
   path.add(route.Waypoint { frame: 1, position: Point { x: -1, y: 0 } })
