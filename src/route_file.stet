@@ -207,8 +207,10 @@ fn read_waypoints(lines: [Str], first: Size) -> Route {
 
   var route = Route.starting_at(start.position)
   for index in first + 1..lines.size {
-    if heading_in(lines[index]) is not none { fail mistake(index, misplaced) }
-    if not has_waypoint(lines[index]) { continue }
+    if not has_waypoint(lines[index]) {
+      if heading_in(lines[index]) is not none { fail mistake(index, misplaced) }
+      continue
+    }
 
     waypoint = read_waypoint(lines[index], index)
     if waypoint.frame <= route.last_frame() { fail mistake(index, "the frames have to increase") }
