@@ -111,6 +111,7 @@ proof fn step_along_axis(x: Int, y: Int, reach: Int, u: Int) {
   spec longer = reach + (u - x).abs()
   claim if reach >= 0 and x * x + y * y <= reach * reach { u * u + y * y <= longer * longer }
 
+  // The step gains the most when the point is on that axis, where `x` is the whole reach.
   root_is_at_most(x, reach)
 }
 
