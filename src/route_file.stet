@@ -68,8 +68,9 @@ fn mistake(line_index: Int, message: Str) -> Mistake { Mistake { line: line_inde
 
 fn without_comment(line: Str) -> Str { line.cut('#').0 }
 
-// Returns the text of a line that's only a comment.
-fn only_comment(line: Str) -> Str? {
+// Returns the text of a line that's only a comment. This and its two callers are inline, since each
+// comment at the top of a file goes through both.
+inline fn only_comment(line: Str) -> Str? {
   (before, comment) = line.cut('#')
   if before.is_blank() { comment?.trim_start() } else { none }
 }
@@ -106,7 +107,7 @@ fn check_promises(top: [Str], route: Route) {
 }
 
 // The count may be written with or without commas, and anything may follow its noun.
-fn promise_in(line: Str) -> Promise? {
+inline fn promise_in(line: Str) -> Promise? {
   comment = try only_comment(line)
   (count, some(noun)) = (try comment.strip_prefix(promise_words)).cut(' ') else return none
   digits = count.replace(",", "")
@@ -146,7 +147,7 @@ fn read_heading(top: [Str]) -> Setup? {
 }
 
 // Returns the text after the `#` if the line is meant as a heading, even if it's a wrong one.
-fn heading_in(line: Str) -> Str? {
+inline fn heading_in(line: Str) -> Str? {
   comment = try only_comment(line)
   name = try comment.strip_prefix("--")
   if unicode.is_letter(try name.chars.first()) { comment } else { none }
